@@ -1,0 +1,23 @@
+# Notes
+
+## Open questions about the spec
+- **May one sheet mix percent and moles?** We say yes. A percent line is that much of the whole
+  blend, and the lines in moles divide what's left. So the tolerance only matters on a sheet with
+  no moles, and a sheet with moles is refused if its percent lines leave nothing for them.
+- **Which heating value, at which conditions?** We print the gross value by volume, for an ideal
+  gas that's burned and metered at 15 °C and 101.325 kPa. There's no correction for
+  compressibility, which would add about 0.2% for a natural gas.
+- **Where does the catalog come from?** Its figures are meant to be those of ISO 6976:2016, but
+  were entered without a copy of the standard. Compare them with one before billing by them.
+- **How can a printed Wobbe index equal a quotient that's irrational?** It's worked out from the
+  two printed figures, and rounded to its last printed digit.
+
+## Rules that must always hold
+1. The mole fractions are exact ratios, in the proportions that I entered, and add up to exactly one.
+2. If my shares miss 100% by more than the sheet's tolerance, I get the gap and no figures.
+3. No component is on two lines of my sheet.
+4. The printed Wobbe index is the printed heating value over the square root of the printed
+   relative density.
+5. If what I typed could mean several components, or only resembles one, I'm asked.
+6. A saved sheet reopens as I left it, and a save never replaces work that I haven't seen unless I
+   insist.
