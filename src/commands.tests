@@ -1,0 +1,48 @@
+import ./catalog { Component }
+import ./report
+import ./sheet { Line }
+
+test "a share is in percent or in moles" {
+  expect parse(each("co2 2.5%", "add co2 2.5 %", "\tco2  2.50 mol% ", "ADD co2 2.5 percent"))
+    == :add("co2", Share { amount: 2.5, unit: :percent })
+  expect parse(each("carbon di 3mol", "carbon di 3 Moles", "carbon di 0.3e1 mol"))
+    == :add("carbon di", Share { amount: 3, unit: :moles })
+}
+
+test "an edit may name a component" {
+  share = Share { amount: 5, unit: :percent }
+  expect parse("edit 2 5 %") == :change(2, none, share)
+  expect parse("edit 2 n2 5%") == :change(2, "n2", share)
+}
+
+test "the other commands" {
+  expect parse(" ") == :blank
+  expect parse("remove 3") == :remove(3)
+  expect parse(each("tolerance 0.5", "tolerance 0.5 %")) == :tolerance(0.5)
+  expect parse("catalog but") == :catalog("but")
+  expect parse("Finish") == :finish
+}
+
+test "an amount is never rounded or guessed at" {
+  amount = each("-1", "1,5", "0.0000000001", "1e10", "nan", "5k")
+  expect parse("add argon {amount}mol") fails SyntaxError.bad_amount(amount)
+}
+
+test "mistakes" {
+  expect parse("methane 90") fails :no_unit
+  expect parse(each("finsh", "carbon dioxide", "90%", "90 %")) fails :not_understood
+  expect parse(each("edit", "edit 1", "edit one 5%")) fails :usage(:change)
+  expect parse("add 5%") fails :usage(:add)
+  expect parse("remove 1 2") fails :usage(:remove)
+  expect parse("show all") fails :usage(:show)
+  expect parse(each("tolerance -1", "tolerance 100", "tolerance 1 mol")) fails :bad_tolerance
+}
+
+test "a line that's printed can be typed back" (component: Component, share: Share) {
+  printed = report.line_text(1, Line { component, share })
+  expect parse(printed.trim_prefix("line 1: ")) == :add(component.title, share)
+}
+
+test "no text makes the parser panic" (verb: Verb, text: Text) {
+  _ = parse("{each(verb.word, "")} {text}{each("", "%", "mol")}") catch _ { return }
+}
