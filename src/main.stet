@@ -20,5 +20,6 @@ fn main() -> u8 {
   _ = cli.read<Options>("blend") catch e { return cli.report(e) }
   var session = Session.new()
   read_plain_lines(edit session) catch e { return io.report(2, "blend: {e}") }
+  session.drop_question()
   if session.has_refused { 1 } else { 0 }
 }

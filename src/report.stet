@@ -91,6 +91,12 @@ pub fn catalog_text(components: [Component]) -> Text {
   columns(rows, [:left, :left, :right, :right])
 }
 
+pub fn candidates_text(name: Str, candidates: [Component]) -> Text {
+  var rows = List<List<Text>>()
+  for index, one in candidates { rows.push(["  {index + 1})", one.title, one.formula]) }
+  "\"{name}\" could be:\n{columns(rows, [:right])}\nType a number, or an empty line for none."
+}
+
 fn share_text(share: Share) -> Text {
   match share.unit {
     :percent => percent_text(share.amount.units)

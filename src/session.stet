@@ -1,6 +1,7 @@
 // One sitting at the console: it runs each typed line against the sheet, and prints the answer.
 import io
 import ./blend
+import ./catalog { Component }
 import ./commands { Command, SyntaxError }
 import ./lookup
 import ./report
@@ -8,6 +9,7 @@ import ./sheet { EditError, Line, Share, Sheet }
 
 pub type Session {
   sheet: Sheet,
+  question: Question? = none,
   pub readonly has_refused: Bool = false,
   pub readonly has_quit: Bool = false,
 }
@@ -15,12 +17,15 @@ pub type Session {
 // Where a line goes once its component is known.
 type Place = end | line(number: Int)
 
+// A line that's waiting for the user to choose its component.
+type Question { place: Place, name: Text, share: Share, candidates: List<Component> }
+
 type Refused { message: Text }
 
 pub fn Session.new() -> Session { Session { sheet: Sheet.new() } }
 
 pub fn Session.enter(edit self, typed: Str) {
-  @run(commands.parse(typed)) catch failure {
+  @answer_or_run(typed) catch failure {
     @refuse(match failure {
       SyntaxError(mistake) => mistake.message()
       EditError(mistake) => edit_error_text(mistake)
@@ -28,6 +33,30 @@ pub fn Session.enter(edit self, typed: Str) {
       Refused(refused) => refused.message
     })
   }
+}
+
+// Gives up on the line that's waiting for a choice, if there is one.
+pub fn Session.drop_question(edit self) {
+  question = @question.take() else return
+  @refuse("nothing was chosen for \"{question.name}\", so the sheet is unchanged")
+}
+
+// Anything but a number leaves a question unanswered, and runs as usual. So the sheet can't change
+// while a question is open.
+fn Session.answer_or_run(edit self, typed: Str) {
+  if typed.trim().to_int() is some(number) { return @choose(number) }
+  @drop_question()
+  @run(commands.parse(typed))
+}
+
+fn Session.choose(edit self, number: Int) {
+  question = copy @question else fail SyntaxError.not_understood
+  if not (1 <= number <= question.candidates.size) {
+    fail Refused { message: "choose a number from 1 to {question.candidates.size}" }
+  }
+
+  @question = none
+  @put(question.place, Line { component: question.candidates[number - 1], share: question.share })
 }
 
 fn Session.run(edit self, command: Command) {
@@ -61,8 +90,9 @@ fn Session.run(edit self, command: Command) {
 fn Session.put_named(edit self, place: Place, name: Str, share: Share) {
   match lookup.find(name) {
     :sure(component) => @put(place, Line { component, share })
-    :candidates(closest) => {
-      fail Refused { message: "\"{name}\" could be {closest.map(one => one.title).join(", ")}" }
+    :candidates(candidates) => {
+      Console.print(report.candidates_text(name, candidates))
+      @question = Question { place, name, share, candidates }
     }
     :unknown => fail no_match(name)
   }
