@@ -1,6 +1,7 @@
 // Reads a line typed at the console as a command.
 import unicode
 import ./sheet { Amount, Number, Share, Tolerance, Unit }
+import ./storage
 
 pub table Verb | word: Str   | arguments: Str      | summary: Str {
   add          | "add"       | "NAME SHARE"        | "add a line; the word \"add\" can be left out"
@@ -10,6 +11,11 @@ pub table Verb | word: Str   | arguments: Str      | summary: Str {
   show         | "show"      | ""                  | "list the sheet's lines"
   finish       | "finish"    | ""                  | "print the mole fractions and the gas's properties"
   catalog      | "catalog"   | "[NAME]"            | "list the components, or those like NAME"
+  new          | "new"       | ""                  | "start an empty sheet"
+  save         | "save"      | "[SHEET]"           | "save the sheet in this folder, as SHEET.sheet"
+  overwrite    | "save!"     | "[SHEET]"           | "save it even if that replaces other work"
+  open         | "open"      | "SHEET"             | "reopen a saved sheet"
+  sheets       | "sheets"    | ""                  | "list the saved sheets"
   help         | "help"      | ""                  | "print this"
   quit         | "quit"      | ""                  | "leave the console"
 }
@@ -23,10 +29,20 @@ pub type Command =
   | show
   | finish
   | catalog(name: Text)
+  | new
+  | save(name: storage.Name?, overwrites: Bool)
+  | open(name: storage.Name)
+  | sheets
   | help
   | quit
 
-pub type SyntaxError = usage(Verb) | not_understood | no_unit | bad_amount(Text) | bad_tolerance
+pub type SyntaxError =
+  | usage(Verb)
+  | not_understood
+  | no_unit
+  | bad_amount(Text)
+  | bad_tolerance
+  | bad_sheet_name
 
 pub fn SyntaxError.message(self) -> Text {
   match self {
@@ -37,6 +53,7 @@ pub fn SyntaxError.message(self) -> Text {
       "\"{typed}\" isn't an amount: write a number from 0 to 9 billion, with up to 9 decimals"
     }
     :bad_tolerance => "a tolerance is at least 0% and below 100%, with up to 9 decimals"
+    :bad_sheet_name => "a sheet's name can't have a slash, since it's kept in this folder"
   }
 }
 
@@ -76,6 +93,17 @@ pub fn parse(typed: Str) -> Command {
     :show => :show
     :finish => :finish
     :catalog => :catalog(rest)
+    :new => :new
+    :save | :overwrite => {
+      name = if rest.is_empty() { none } else { some(parse_sheet_name(rest)) }
+      :save(name, verb == :overwrite)
+    }
+    :open => if rest.is_empty() {
+      fail SyntaxError.usage(verb)
+    } else {
+      :open(parse_sheet_name(rest))
+    }
+    :sheets => :sheets
     :help => :help
     :quit => :quit
   }
@@ -117,6 +145,10 @@ fn parse_entry(text: Str) -> (Text?, Share) {
 }
 
 fn parse_amount(digits: Str) -> Amount? { Amount.of(try Number.read(digits)) }
+
+fn parse_sheet_name(text: Str) -> storage.Name {
+  storage.Name.of(text) else fail SyntaxError.bad_sheet_name
+}
 
 fn parse_tolerance(text: Str) -> Tolerance {
   if text.is_empty() { fail SyntaxError.usage(:tolerance) }

@@ -1,14 +1,17 @@
 // One sitting at the console: it runs each typed line against the sheet, and prints the answer.
 import io
+import printf
 import ./blend
 import ./catalog { Component }
 import ./commands { Command, SyntaxError }
 import ./lookup
 import ./report
 import ./sheet { EditError, Line, Share, Sheet }
+import ./storage
 
 pub type Session {
   sheet: Sheet,
+  saved: storage.Saved? = none,
   question: Question? = none,
   pub readonly has_refused: Bool = false,
   pub readonly has_quit: Bool = false,
@@ -30,6 +33,8 @@ pub fn Session.enter(edit self, typed: Str) {
       SyntaxError(mistake) => mistake.message()
       EditError(mistake) => edit_error_text(mistake)
       blend.Refusal(refusal) => report.refusal_text(@sheet, refusal)
+      storage.Problem(problem) => problem.message()
+      io.Error(reason) => reason.unquoted()
       Refused(refused) => refused.message
     })
   }
@@ -82,6 +87,19 @@ fn Session.run(edit self, command: Command) {
     :show => Console.print(report.sheet_text(@sheet))
     :finish => Console.print(report.blend_text(@sheet, blend.normalize(@sheet)))
     :catalog(name) => print_catalog(name)
+    :new => {
+      @sheet = Sheet.new()
+      @saved = none
+      Console.print("started an empty sheet")
+    }
+    :save(name, overwrites) => @save(name, overwrites)
+    :open(name) => {
+      saved = storage.open(name)
+      @sheet = saved.sheet
+      @saved = saved
+      Console.print(report.sheet_text(@sheet))
+    }
+    :sheets => print_sheets()
     :help => Console.print(commands.help_text())
     :quit => @has_quit = true
   }
@@ -113,6 +131,19 @@ fn Session.put(edit self, place: Place, line: Line) {
   @print_with_total(report.line_text(number, line))
 }
 
+fn Session.save(edit self, given: storage.Name?, overwrites: Bool) {
+  name = given
+    else @saved?.name
+    else fail Refused { message: "this sheet has no name yet; type \"save SHEET\"" }
+  @saved = if overwrites {
+    storage.overwrite(name, @sheet)
+  } else {
+    storage.save(name, @sheet, @saved)
+  }
+
+  Console.print("saved {printf.replace_control_chars(name)}")
+}
+
 fn Session.print_with_total(self, text: Str) {
   Console.print("{text} (total {report.total_text(@sheet)})")
 }
@@ -127,6 +158,12 @@ fn print_catalog(name: Str) {
   components = lookup.search(name)
   if components.is_empty() { fail no_match(name) }
   Console.print(report.catalog_text(components))
+}
+
+fn print_sheets() {
+  names = storage.list()
+  if names.is_empty() { Console.print("(no saved sheets)") }
+  for name in names { Console.print(printf.replace_control_chars(name)) }
 }
 
 fn no_match(name: Str) -> Refused {

@@ -1,4 +1,5 @@
 // A sheet as it's entered: a tolerance, and a line for each component.
+import json { Json }
 import ./catalog { Component }
 
 // A number of percent or of moles. Nine places are enough for parts per trillion.
@@ -17,9 +18,13 @@ pub type EditError = no_such_line(number: Int) | duplicate(component: Component,
 
 pub type Sheet { pub tolerance: Tolerance, pub readonly lines: List<Line> }
   // No component is on two lines.
+  // allow(slow-guard): a list that is longer than the catalog soon repeats, which ends the test.
   claim every i in 0..@lines.size {
     every j in 0..i { @lines[i].component != @lines[j].component }
   }
+
+// A file that has a component twice, or an amount out of range, is refused as it's read.
+pub Sheet is Json { is_saved = true }
 
 pub fn Sheet.new() -> Sheet { Sheet { tolerance: 0.01, lines: [] } }
 
