@@ -1,12 +1,34 @@
 // The blend sheet console. It reads commands until "quit" or the end of its input.
 import cli
 import io
+import screen_io
+import terminal
+import extra/prompt
+import ./completion
 import ./session { Session }
 
 // Builds gas blends line by line. Type "help" at the console for its commands.
 data Options {}
 
 Options is cli.Cli
+
+fn read_edited_lines(edit session: Session) {
+  var input = prompt.Input.new("blend> ", [])
+  while not session.has_quit {
+    answer = terminal.prompt(screen => with screen_io.ScreenIo = screen {
+      input.read(complete: completion.complete)
+    })
+
+    match answer {
+      // A paste may hold several lines.
+      :text(typed) => for line in typed.split('\n') {
+        if not session.has_quit { session.enter(line) }
+      }
+      :interrupted => session.drop_question()
+      :eof => return
+    }
+  }
+}
 
 fn read_plain_lines(edit session: Session) {
   var input = io.stdin()
@@ -16,10 +38,21 @@ fn read_plain_lines(edit session: Session) {
   }
 }
 
+fn converse(edit session: Session) {
+  io.print_error("Type a line such as \"methane 90%\", or \"help\". Tab completes names.")
+  read_edited_lines(edit session) catch terminal.NoTerminal {} { read_plain_lines(edit session) }
+}
+
 fn main() -> u8 {
   _ = cli.read<Options>("blend") catch e { return cli.report(e) }
+  is_interactive = Terminal.is_terminal(:input)
   var session = Session.new()
-  read_plain_lines(edit session) catch e { return io.report(2, "blend: {e}") }
+  (if is_interactive { converse(edit session) } else { read_plain_lines(edit session) }) catch e {
+    return io.report(2, "blend: {e}")
+  }
+
   session.drop_question()
-  if session.has_refused { 1 } else { 0 }
+
+  // A person has seen each refusal, but a script has to be told.
+  if session.has_refused and not is_interactive { 1 } else { 0 }
 }

@@ -1,7 +1,8 @@
 // These tests run the real main on a simulated machine.
+import extra/tui
 import server/scenarios {
-  CommandResult, becomes_true, check_all_or_nothing, check_concurrent, read_file, run_command,
-  start_command, write_file,
+  CommandResult, HostProcess, becomes_true, check_all_or_nothing, check_concurrent, read_file,
+  run_command, start_command, write_file,
 }
 
 fn with_console(scene: fn()) { scenarios.run(main, autostart: false, scene) }
@@ -214,5 +215,54 @@ test "a file that breaks a sheet's rules isn't opened" with scenarios {
     result = piped(["ar 5%", "open a", "show"])
     expect result.stderr.starts_with("error: a.sheet isn't a valid sheet: ")
     expect result.stdout == piped(["ar 5%", "show"]).stdout
+  })
+}
+
+fn screen(console: HostProcess) -> Text {
+  var pane = tui.Pane.new(80, 24, 0)
+  _ = pane.push(console.terminal_output().bytes)
+  pane.frame(0).text()
+}
+
+// Types the keys, and waits for the screen to show the text.
+fn press(console: HostProcess, keys: Str, expected: Str) {
+  console.type_text(keys)
+  expect becomes_true(1s, () => screen(console).contains(expected))
+}
+
+fn at_terminal() -> HostProcess {
+  console = start_command("", has_terminal: true)
+  press(console, "", "blend>")
+  console
+}
+
+test "at a terminal, Tab completes a name and Up recalls a line" with scenarios {
+  with_console(() => {
+    console = at_terminal()
+    press(console, "isob\t", "blend> isobutane")
+    press(console, " 5%\r", "line 1: isobutane 5%")
+    press(console, "\u{1b}[A\r", "error: isobutane is already on line 1")
+    press(console, "iso 1%\r", "2)  isopentane")
+    press(console, "\u{3}", "nothing was chosen")
+    press(console, "save a\r", "saved a")
+    console.type_text("\u{4}")
+    expect console.wait_for_exit(1s) == 0
+  })
+}
+
+test "pasted lines are entered one by one" with scenarios {
+  with_console(() => {
+    console = at_terminal()
+    press(console, "\u{1b}[200~c1 90%\rc2 10%\u{1b}[201~", "c2 10%")
+    press(console, "\r", "line 2: ethane 10% (total 100%)")
+    console.signal(:kill)
+  })
+}
+
+test "a terminal that can't edit lines still takes them" with scenarios {
+  with_console(() => {
+    console = start_command("TERM=dumb", has_terminal: true)
+    press(console, "c1 5%\r", "line 1: methane 5%")
+    console.signal(:kill)
   })
 }

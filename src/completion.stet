@@ -1,0 +1,42 @@
+// What Tab offers at the prompt.
+import extra/term_ui { Completions }
+import ./catalog { Component }
+import ./commands { Verb }
+import ./lookup
+
+// Completes the text before the cursor: a command, or a component's name wherever one can stand.
+pub fn complete(before: Str) -> Completions {
+  line = before.trim_start()
+  typed = name_in(line) else return Completions { start: before.size, candidates: [] }
+  var candidates = List<Text>()
+  if typed == line {
+    for verb in Verb.all {
+      if verb.word.starts_with(typed.lower_ascii()) { candidates.push(verb.word) }
+    }
+  }
+
+  for component in Component.all {
+    if component.title.starts_with(typed.lower_ascii()) { candidates.push(component.title) }
+  }
+
+  if candidates.is_empty() { candidates = looser_names(typed) }
+  Completions { start: before.size - typed.size, candidates }
+}
+
+// Returns the end of the line from where a name would start, or none if its command takes no name.
+fn name_in(line: Str) -> Str? {
+  (first, some(rest)) = line.cut(' ') else return line
+  match Verb.named(first) else return line {
+    :add | :catalog => rest.trim_start()
+    :change => (try rest.trim_start().cut(' ').1).trim_start()
+    else => none
+  }
+}
+
+fn looser_names(typed: Str) -> List<Text> {
+  match lookup.find(typed) {
+    :sure(component) => [component.title]
+    :candidates(closest) => closest.map(component => "{component.title}")
+    :unknown => []
+  }
+}

@@ -1,0 +1,25 @@
+// Returns each line that a completion would leave.
+fn completed(before: Str) -> List<Text> {
+  offered = complete(before)
+  offered.candidates.map(candidate => "{before[..offered.start]}{candidate}")
+}
+
+test "a line starts with a command or a component" {
+  expect completed("fin") == ["finish"]
+  expect completed(" to") == [" tolerance", " toluene"]
+  expect completed("Carbon d") == ["carbon dioxide"]
+}
+
+test "a formula or a loose match completes to a name" {
+  expect completed("co2") == ["carbon dioxide"]
+  expect completed("c4") == ["n-butane", "isobutane"]
+}
+
+test "names are completed after the commands that take one" {
+  expect completed("add  isob") == ["add  isobutane"]
+  expect completed("edit 2 he") == ["edit 2 helium"]
+  expect completed("catalog arg") == ["catalog argon"]
+  expect completed(each("edit 2", "save meth", "methane 90%")) == []
+}
+
+test "a completion starts between characters" (before: Text) { _ = completed(before) }
