@@ -25,7 +25,7 @@ fn read_edited_lines(edit session: Session) {
         if not session.has_quit { session.enter(line) }
       }
       :interrupted => session.drop_question()
-      :eof => return
+      :eof => session.enter("quit")
     }
   }
 }
@@ -33,8 +33,10 @@ fn read_edited_lines(edit session: Session) {
 fn read_plain_lines(edit session: Session) {
   var input = io.stdin()
   while not session.has_quit {
-    line = input.read_line() else return
-    session.enter(line.utf8_lossy())
+    match input.read_line() {
+      some(line) => session.enter(line.utf8_lossy())
+      none => session.enter("quit")
+    }
   }
 }
 
@@ -46,12 +48,10 @@ fn converse(edit session: Session) {
 fn main() -> u8 {
   _ = cli.read<Options>("blend") catch e { return cli.report(e) }
   is_interactive = Terminal.is_terminal(:input)
-  var session = Session.new()
+  var session = Session.new(is_interactive)
   (if is_interactive { converse(edit session) } else { read_plain_lines(edit session) }) catch e {
     return io.report(2, "blend: {e}")
   }
-
-  session.drop_question()
 
   // A person has seen each refusal, but a script has to be told.
   if session.has_refused and not is_interactive { 1 } else { 0 }

@@ -250,6 +250,33 @@ test "at a terminal, Tab completes a name and Up recalls a line" with scenarios 
   })
 }
 
+test "at a terminal, unsaved changes are only discarded when asked twice running" with scenarios {
+  with_console(() => {
+    (keys, done) = each(("new\r", "started an empty sheet"), ("open a\r", "1  argon"))
+    _ = piped(["ar 1%", "save a"])
+    console = at_terminal()
+    press(console, "c1 5%\r", "line 1: methane")
+    press(console, keys, "unsaved changes")
+    press(console, "show\r", "1  methane")
+    press(console, "{keys}c2 5%\r", "line 2: ethane")
+    press(console, "{keys}{keys}", done)
+    console.type_text("quit\r")
+    expect console.wait_for_exit(1s) == 0
+  })
+}
+
+test "leaving a terminal with unsaved changes takes two tries" with scenarios {
+  with_console(() => {
+    keys = each("quit\r", "\u{4}")
+    console = at_terminal()
+    press(console, "c1 5%\r", "line 1: methane")
+    press(console, keys, "unsaved changes")
+    expect console.wait_for_exit(1s) is none
+    console.type_text(keys)
+    expect console.wait_for_exit(1s) == 0
+  })
+}
+
 test "pasted lines are entered one by one" with scenarios {
   with_console(() => {
     console = at_terminal()

@@ -10,9 +10,11 @@ import ./sheet { EditError, Line, Share, Sheet }
 import ./storage
 
 pub type Session {
+  is_interactive: Bool,
   sheet: Sheet,
   saved: storage.Saved? = none,
   question: Question? = none,
+  warned_about: Command? = none,  // The last command, if it would have discarded changes.
   pub readonly has_refused: Bool = false,
   pub readonly has_quit: Bool = false,
 }
@@ -25,7 +27,9 @@ type Question { place: Place, name: Text, share: Share, candidates: List<Compone
 
 type Refused { message: Text }
 
-pub fn Session.new() -> Session { Session { sheet: Sheet.new() } }
+pub fn Session.new(is_interactive: Bool) -> Session {
+  Session { is_interactive, sheet: Sheet.new() }
+}
 
 pub fn Session.enter(edit self, typed: Str) {
   @answer_or_run(typed) catch failure {
@@ -49,9 +53,25 @@ pub fn Session.drop_question(edit self) {
 // Anything but a number leaves a question unanswered, and runs as usual. So the sheet can't change
 // while a question is open.
 fn Session.answer_or_run(edit self, typed: Str) {
+  warned_about = @warned_about.take()
   if typed.trim().to_int() is some(number) { return @choose(number) }
   @drop_question()
-  @run(commands.parse(typed))
+
+  command = commands.parse(typed)
+  if @needs_warning(command) and warned_about != command {
+    @warned_about = command
+    fail Refused {
+      message: "the sheet has unsaved changes; \"save\" it, or do that again to discard them",
+    }
+  }
+
+  @run(command)
+}
+
+// A script isn't warned, since its later lines would then land on the wrong sheet.
+fn Session.needs_warning(self, command: Command) -> Bool {
+  is_saved = @sheet == (@saved?.sheet else Sheet.new())
+  @is_interactive and not is_saved and command is :new | :open(_) | :quit
 }
 
 fn Session.choose(edit self, number: Int) {
