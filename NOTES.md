@@ -21,3 +21,20 @@
 5. If what I typed could mean several components, or only resembles one, I'm asked.
 6. A saved sheet reopens as I left it, and a save never replaces work that I haven't seen unless I
    insist.
+
+## Other rules
+- A new sheet's tolerance is 0.01%. It can be from 0 to below 100%, and a gap equal to it passes.
+- A share needs its unit. It may be zero, has up to nine decimals, and is at most about 9.2 billion.
+  One that doesn't fit is refused, never rounded.
+- The decimal fractions are each rounded to six places, so only the exact ones always add up to one.
+- Water has a small gross heating value, which is the heat that it gives up as it condenses.
+- A whole name, formula or shorthand (`nC4`) picks its component, as do three or more letters that
+  begin only one component's name. Case, spaces and hyphens are ignored. "butane" and "pentane" ask
+  which isomer.
+- Anything but a number in answer to a list of candidates drops the waiting line, which counts as a
+  refusal, and then runs as a command.
+- `finish` doesn't close the sheet, and a sheet that doesn't sum can still be saved.
+- `save` won't replace another sheet, or one that has changed since this console read it. `save!` will.
+- At a terminal, `new`, `open`, `quit` and Ctrl-D have to be given twice running to discard unsaved
+  changes. Piped input isn't warned.
+- History lasts for one sitting.
