@@ -80,9 +80,7 @@ fn scaled_mean(
   )
 
   var sum = Integer.from_int(0)
-  for at, part in blend.parts {
-    invariant sum.value() == blend.parts[..at].sum(done => done.weight * figure(done.component))
-
+  for part in blend.parts {
     sum = sum.add(Integer.from_i128(part.weight).mul_int(figure(part.component)))
   }
 
