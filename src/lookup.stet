@@ -54,17 +54,36 @@ pub fn find(typed: Str) -> Match {
     }
   }
 
+  // One or two letters only pick a component that's spelled that way.
+  claim if result is :sure(picked) { is_spelled(picked, typed) or key(typed).size >= 3 }
+
+  // A name that can only mean one component does pick it.
+  claim every meant in Component.all {
+    if not key(typed).is_empty() and is_only_meaning(meant, typed) { result == :sure(meant) }
+  }
+
   if key(typed).is_empty() { return :unknown }
 
   exact = Component.all.filter(component => is_spelled(component, typed))
+  proof no_repeats(component => is_spelled(component, typed))
   if exact is [only] { return :sure(only) }
   if not exact.is_empty() { return :candidates(exact) }
 
   begun = Component.all.filter(component => begins_with(component, typed))
+  proof no_repeats(component => begins_with(component, typed))
   if begun is [only] and key(typed).size >= shortest_sure_prefix { return :sure(only) }
 
   closest = search(typed)
   if closest.is_empty() { :unknown } else { :candidates(closest) }
+}
+
+spec fn is_only_meaning(meant: Component, typed: Str) -> Bool {
+  (is_spelled(meant, typed) or key(typed).size >= 3 and begins_with(meant, typed))
+    and every other in Component.all {
+      other == meant
+        or not is_spelled(other, typed)
+          and (is_spelled(meant, typed) or not begins_with(other, typed))
+    }
 }
 
 // Returns the components that have the typed letters in order, closest first.
@@ -103,3 +122,11 @@ fn spellings(component: Component) -> List<Text> {
 
 // Case, spaces and hyphens don't tell names apart.
 fn key(name: Str) -> Text { name.lower_ascii().words().list().join("").replace("-", "") }
+
+proof fn no_repeats(keep: fn(Component) -> Bool) {
+  spec kept = Component.all.filter(keep)
+  claim kept.size < 2 or kept[0] != kept[1]
+
+  prove Component.all.all_distinct(component => component)
+  prove kept.all_distinct(component => component)
+}
