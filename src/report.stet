@@ -1,8 +1,8 @@
 // Formats sheets, blends and refusals for the console. No text here ends with a line break.
-import decimal
 import unicode
 import ./blend { Blend, Refusal, hundred_percent, total }
 import ./catalog { Component }
+import ./numerals { fraction_text, number_text, ratio_text }
 import ./properties { Properties }
 import ./sheet { Line, Share, Sheet }
 
@@ -45,10 +45,8 @@ fn basis_text(sheet: Sheet) -> Text {
 fn fractions_text(mixture: Blend) -> Text {
   var rows: List<List<Text>> = [["Component", "Mole fraction", "Exactly"]]
   for part in mixture.parts {
-    millionths = part.weight.mul_div(1_000_000, mixture.whole, :half_up)
-      else panic("a fraction is at most one")
-    exact = ratio_text(part.weight, mixture.whole)
-    rows.push([part.component.title, decimal.text(millionths, 6), exact])
+    rounded = fraction_text(part.weight, mixture.whole)
+    rows.push([part.component.title, rounded, ratio_text(part.weight, mixture.whole)])
   }
 
   columns(rows, [:left, :right, :left])
@@ -106,15 +104,6 @@ fn share_text(share: Share) -> Text {
 
 pub fn percent_text(billionths: i128) -> Text { "{number_text(billionths)}%" }
 fn moles_text(billionths: i128) -> Text { "{number_text(billionths)} mol" }
-fn number_text(billionths: i128) -> Text { decimal.text(billionths, 9).without_trailing_zeros() }
-
-// In lowest terms.
-fn ratio_text(numerator: i128, denominator: i128) -> Text {
-  var divisor = denominator, rest = numerator
-  while rest != 0 { (divisor, rest) = (rest, divisor % rest) }
-  if divisor == denominator { return "{numerator / divisor}" }
-  "{numerator / divisor}/{denominator / divisor}"
-}
 
 fn columns(rows: [List<Text>], alignments: [unicode.Align]) -> Text {
   unicode.format_table(rows, alignments).trim_suffix("\n")

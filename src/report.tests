@@ -44,12 +44,3 @@ test "a refusal names the gap" {
   expect finished([percent(:methane, 100), moles(:argon, 1)])
     == "the percent lines add up to 100%, which leaves nothing for the lines in moles"
 }
-
-test "a ratio keeps its value, in lowest terms" (part: u16, others: u16) {
-  whole = Int(part) + others + 1
-  printed = ratio_text(part, whole)
-  (top, bottom) = printed.cut('/')
-  numerator = top.to_int() else panic("not a number")
-  denominator = (bottom else "1").to_int() else panic("not a number")
-  expect numerator * whole == denominator * part and numerator.gcd(denominator) == 1
-}
