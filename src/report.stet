@@ -1,10 +1,22 @@
 // Formats sheets, blends and refusals for the console. No text here ends with a line break.
 import unicode
-import ./blend { Blend, Refusal, hundred_percent, total }
+import ./blend { Blend, Part, Refusal, hundred_percent, total }
 import ./catalog { Component }
-import ./numerals { fraction_text, number_text, ratio_text }
+import ./numerals {
+  fraction_text, is_exact_ratio, number_text, ratio_text, shortest_decimal, six_places,
+}
 import ./properties { Properties }
 import ./sheet { Line, Share, Sheet }
+
+spec fn in_percent(billionths: Int) -> [u8] { shortest_decimal(billionths, 9) + "%" }
+
+// A total of percent lines, and how far that is from 100%.
+spec fn total_and_gap(gap: Int) -> [u8] {
+  sum = in_percent(100_000_000_000 + gap)
+  if gap < 0 { return sum + " (" + in_percent(-gap) + " short of 100%)" }
+  if gap > 0 { return sum + " (" + in_percent(gap) + " over 100%)" }
+  sum
+}
 
 pub fn line_text(number: Int, line: Line) -> Text {
   "line {number}: {line.component.title} {share_text(line.share)}"
@@ -28,6 +40,8 @@ pub fn total_text(sheet: Sheet) -> Text {
 }
 
 pub fn blend_text(sheet: Sheet, mixture: Blend) -> Text {
+  claim result.ends_with("\n\n{fractions_text(mixture)}\n\n{figures_text(Properties.of(mixture))}")
+
   figures = figures_text(Properties.of(mixture))
   "{basis_text(sheet)}\n\n{fractions_text(mixture)}\n\n{figures}"
 }
@@ -43,26 +57,65 @@ fn basis_text(sheet: Sheet) -> Text {
 }
 
 fn fractions_text(mixture: Blend) -> Text {
-  var rows: List<List<Text>> = [["Component", "Mole fraction", "Exactly"]]
-  for part in mixture.parts {
-    rounded = fraction_text(part.weight, mixture.whole)
-    rows.push([part.component.title, rounded, ratio_text(part.weight, mixture.whole)])
+  // The table has a heading, and then a row for each part, in order.
+  claim any columns(rows, _) returned laid_out {
+    result == laid_out
+      and rows.size == mixture.parts.size + 1
+      and every i, part in mixture.parts { is_row_of(rows[i + 1], part, mixture.whole) }
   }
 
+  var rows: List<List<Text>> = [["Component", "Mole fraction", "Exactly"]]
+  for part in mixture.parts { rows.push(fraction_row(part, mixture.whole)) }
   columns(rows, [:left, :right, :left])
 }
 
-fn figures_text(figures: Properties) -> Text {
-  rows: List<List<Text>> = [
-    ["Gross heating value", "{figures.heating_value} MJ/m³"],
-    ["Relative density", "{figures.relative_density}"],
-    ["Wobbe index", "{figures.wobbe_index} MJ/m³"],
-  ]
+spec fn is_row_of(row: [Text], part: Part, whole: Int) -> Bool {
+  whole > 0
+    and row.size == 3
+    and row[0] == part.component.title
+    and row[1] == six_places(part.weight, whole)
+    and is_exact_ratio(row[2], part.weight, whole)
+}
 
-  "{columns(rows, [])}\n(ideal gas, burned and metered at 15 °C and 101.325 kPa)"
+fn fraction_row(part: Part, whole: i128) -> List<Text> {
+  claim is_row_of(result, part, whole)
+
+  [part.component.title, fraction_text(part.weight, whole), ratio_text(part.weight, whole)]
+}
+
+fn figures_text(figures: Properties) -> Text {
+  // Each figure follows its own label, with the very digits that the Wobbe rule is proved for.
+  claim result.starts_with(
+    "Gross heating value  "
+      + fixed_point_text(figures.heating_value.units, 3)
+      + " MJ/m³\nRelative density     "
+      + fixed_point_text(figures.relative_density.units, 5)
+      + "\nWobbe index          "
+      + fixed_point_text(figures.wobbe_index.units, 3)
+      + " MJ/m³\n"
+  )
+
+  """
+    Gross heating value  {figures.heating_value} MJ/m³
+    Relative density     {figures.relative_density}
+    Wobbe index          {figures.wobbe_index} MJ/m³
+    (ideal gas, burned and metered at 15 °C and 101.325 kPa)
+    """
 }
 
 pub fn refusal_text(sheet: Sheet, refusal: Refusal) -> Text {
+  claim if refusal is :outside_tolerance(gap) {
+    result
+      == "the shares add up to "
+        + total_and_gap(gap)
+        + ", and the tolerance is "
+        + in_percent(sheet.tolerance.units)
+  }
+
+  claim if refusal is :no_room_for_moles(gap) {
+    result.starts_with("the percent lines add up to " + total_and_gap(gap) + ",")
+  }
+
   match refusal {
     :outside_tolerance(gap) => {
       "the shares add up to {gap_text(gap)}, and the tolerance is "
@@ -75,6 +128,8 @@ pub fn refusal_text(sheet: Sheet, refusal: Refusal) -> Text {
 }
 
 fn gap_text(gap: i128) -> Text {
+  claim result == total_and_gap(gap)
+
   sum = percent_text(hundred_percent + gap)
   if gap == 0 { return sum }
   "{sum} ({percent_text(gap.abs())} {if gap < 0 { "short of" } else { "over" }} 100%)"
