@@ -68,8 +68,51 @@ const unit_spellings: List<(Text, Unit)> = [
   ("moles", :moles),
 ]
 
-pub fn parse(typed: Str) -> Command {
-  line = typed.words().list().join(" ")
+pub fn parse(typed: Str) -> Command { parse_line(typed.words().list().join(" ")) }
+
+// The line has one space between its words.
+fn parse_line(line: Str) -> Command {
+  spec word = line.cut(' ').0
+  spec arguments = line.cut(' ').1 else ""
+
+  // A command has the name and the numbers that were typed.
+  claim if succeeds and result is :add(name, share) {
+    is_entry(if word.equals_no_case_ascii("add") { arguments } else { line }, name, share)
+  }
+
+  claim if succeeds and result is :change(number, name, share) {
+    word.equals_no_case_ascii("edit")
+      and arguments.cut(' ') is (digits, some(entry))
+      and parsed_int(digits) == number
+      and is_entry(entry, name, share)
+  }
+
+  claim if succeeds and result is :remove(number) {
+    word.equals_no_case_ascii("remove") and parsed_int(arguments) == number
+  }
+
+  claim if succeeds and result is :tolerance(percent) {
+    word.equals_no_case_ascii("tolerance")
+      and Number.read(arguments.trim_suffix("%").trim_end()) == percent
+  }
+
+  // A name and a share are accepted, with "add" or with no command in front.
+  claim every name: Text {
+    every share: Share {
+      if word.equals_no_case_ascii("add") and is_entry(arguments, name, share)
+          or Verb.named(word) is none
+            and line.bytes.any(byte => byte.is_digit())
+            and is_entry(line, name, share) {
+        succeeds and result == :add(name, share)
+      }
+    }
+  }
+
+  // Only "save!" insists.
+  claim if succeeds and result is :save(_, overwrites) {
+    overwrites == word.equals_no_case_ascii("save!")
+  }
+
   if line.is_empty() { return :blank }
 
   (first, after) = line.cut(' ')
@@ -134,14 +177,47 @@ fn parse_bare_line(line: Str) -> Command {
 
 // Reads "[NAME] SHARE" from its end, since a name may have spaces and digits.
 fn parse_entry(text: Str) -> (Text?, Share) {
+  // It reads every entry, and nothing else.
+  claim if succeeds { is_entry(text, result.0, result.1) }
+  claim every name: Text? {
+    every share: Share {
+      if is_entry(text, name, share) { succeeds and result.0 == name and result.1 == share }
+    }
+  }
+
   (spelling, unit) = unit_spellings.first_where(((ending, _)) => {
     text.lower_ascii().ends_with(ending)
   }) else fail SyntaxError.no_unit
 
+  prove unit_at_end(text.lower_ascii()) is some((named, size))
+    and named == unit
+    and size == spelling.size
   (before, after) = text[..text.size - spelling.size].trim_end().cut_last(' ')
   digits = after else before
   amount = parse_amount(digits) else fail SyntaxError.bad_amount(digits)
   (if after is none { none } else { before }, Share { amount, unit })
+}
+
+// Whether the text is the name, if there is one, then the amount as a word of its own, and then the
+// unit. `Number.read` is std's, and is proved to give a number's exact value or none.
+spec fn is_entry(text: Str, name: Text?, share: Share) -> Bool {
+  (unit, unit_size) = unit_at_end(text.lower_ascii()) else return false
+  rest = text[..text.size - unit_size].trim_end()
+  if name is some(words) and not rest.starts_with(words + " ") { return false }
+  digits = rest[if name is some(words) { words.size + 1 } else { 0 }..]
+  unit == share.unit and not digits.has(' ') and Number.read(digits) == share.amount
+}
+
+// The unit that ends a text, and the size of its spelling.
+spec fn unit_at_end(text: [u8]) -> (Unit, Size)? {
+  if text.ends_with("mol %") { return (:percent, 5) }
+  if text.ends_with("mol%") { return (:percent, 4) }
+  if text.ends_with("%") { return (:percent, 1) }
+  if text.ends_with("percent") { return (:percent, 7) }
+  if text.ends_with("moles") { return (:moles, 5) }
+  if text.ends_with("mole") { return (:moles, 4) }
+  if text.ends_with("mol") { return (:moles, 3) }
+  none
 }
 
 fn parse_amount(digits: Str) -> Amount? { Amount.of(try Number.read(digits)) }

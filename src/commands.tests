@@ -9,6 +9,20 @@ test "a share is in percent or in moles" {
     == :add("carbon di", Share { amount: 3, unit: :moles })
 }
 
+test "a typed number keeps every digit" (whole: u32, billionths: u32, unit: Unit) {
+  fraction = Int(billionths) % 1_000_000_000
+  typed = "{whole}.{fraction.zero_pad(9)}".without_trailing_zeros()
+  share = Share { amount: Amount.units(Int(whole) * 1_000_000_000 + fraction), unit }
+  expect parse("n2 {typed}{each("", " ")}{if unit == :moles { "mol" } else { "%" }}")
+    == :add("n2", share)
+}
+
+test "the largest amount is read, and a billionth more is refused" {
+  largest = Share { amount: Amount.units(Int.max_value()), unit: :moles }
+  expect parse("n2 9223372036.854775807 mol") == :add("n2", largest)
+  expect parse("n2 9223372036.854775808 mol") fails :bad_amount(_)
+}
+
 test "an edit may name a component" {
   share = Share { amount: 5, unit: :percent }
   expect parse("edit 2 5 %") == :change(2, none, share)
