@@ -32,6 +32,17 @@ pub fn Session.new(is_interactive: Bool) -> Session {
 }
 
 pub fn Session.enter(edit self, typed: Str) {
+  // A line that's typed in place of an answer first gets an error for the line that was waiting.
+  spec dropped = if (old @question) is not none and typed.trim().to_int() is none { 1 } else { 0 }
+
+  // A line that's refused gets an error, and one that gets an error changes nothing.
+  claim if Session.answer_or_run failed _ { io.print_error.calls.size > dropped }
+  claim if io.print_error.calls.size > dropped {
+    @sheet == old @sheet and @saved == old @saved and @has_quit == old @has_quit
+  }
+
+  claim @has_refused == (old @has_refused or io.print_error called)
+
   @answer_or_run(typed) catch failure {
     @refuse(match failure {
       SyntaxError(mistake) => mistake.message()
