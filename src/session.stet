@@ -43,6 +43,27 @@ pub fn Session.enter(edit self, typed: Str) {
 
   claim @has_refused == (old @has_refused or io.print_error called)
 
+  // What runs is what was typed, on the sheet as it stands.
+  claim before Session.run(session, command) {
+    commands.parse(typed) == command and session.sheet == old @sheet
+  }
+
+  claim before Session.choose(_, number) { typed.trim().to_int() == number }
+
+  // "finish" prints the blend, or else the gap and no figures.
+  claim if typed.trim().to_int() is none and commands.parse(typed) returns :finish {
+    if blend.normalize(old @sheet) returns mixture {
+      Console.print.calls.size == 1
+        and last Console.print(printed) returned _
+        and printed == report.blend_text(old @sheet, mixture)
+    } else {
+      Console.print never called
+        and blend.normalize(old @sheet) fails refusal
+        and last io.print_error(printed) returned _
+        and printed == "error: {report.refusal_text(old @sheet, refusal)}"
+    }
+  }
+
   @answer_or_run(typed) catch failure {
     @refuse(match failure {
       SyntaxError(mistake) => mistake.message()
@@ -86,6 +107,13 @@ fn Session.needs_warning(self, command: Command) -> Bool {
 }
 
 fn Session.choose(edit self, number: Int) {
+  // The line gets the candidate that has this number, and the share that was typed with its name.
+  claim if succeeds {
+    (old @question) is some(asked)
+      and 1 <= number <= asked.candidates.size
+      and is_put(old @sheet, @sheet, asked.place, asked.candidates[number - 1], asked.share)
+  }
+
   question = copy @question else fail SyntaxError.not_understood
   if not (1 <= number <= question.candidates.size) {
     fail Refused { message: "choose a number from 1 to {question.candidates.size}" }
@@ -96,6 +124,29 @@ fn Session.choose(edit self, number: Int) {
 }
 
 fn Session.run(edit self, command: Command) {
+  spec was = old @sheet
+
+  // Each command makes its own change to the sheet, and no other.
+  claim if succeeds {
+    match command {
+      :add(name, share) => is_put_or_asked(was, self, :end, name, share, lookup.find(name))
+      :change(number, some(name), share) =>
+        is_put_or_asked(was, self, :line(number), name, share, lookup.find(name))
+      :change(number, none, share) => 1 <= number <= was.lines.size
+        and is_put(was, @sheet, :line(number), was.lines[number - 1].component, share)
+      :remove(number) => 1 <= number <= was.lines.size
+        and @sheet.lines == was.lines.without(number - 1)
+        and @sheet.tolerance == was.tolerance
+      :tolerance(tolerance) => @sheet.tolerance == tolerance and @sheet.lines == was.lines
+      :new => @sheet.lines.is_empty() and @sheet.tolerance == 0.01
+      :open(name) => any storage.open(opened) returned saved {
+        opened == name and @sheet == saved.sheet
+      }
+      :blank | :show | :finish | :catalog(_) | :save(_, _) | :sheets | :help | :quit =>
+        @sheet == was
+    }
+  }
+
   match command {
     :blank => {}
     :add(name, share) => @put_named(:end, name, share)
@@ -137,6 +188,10 @@ fn Session.run(edit self, command: Command) {
 }
 
 fn Session.put_named(edit self, place: Place, name: Str, share: Share) {
+  claim if succeeds {
+    is_put_or_asked(old @sheet, self, place, name, share, lookup.find(name))
+  }
+
   match lookup.find(name) {
     :sure(component) => @put(place, Line { component, share })
     :candidates(candidates) => {
@@ -148,6 +203,10 @@ fn Session.put_named(edit self, place: Place, name: Str, share: Share) {
 }
 
 fn Session.put(edit self, place: Place, line: Line) {
+  claim if succeeds {
+    is_put(old @sheet, @sheet, place, line.component, line.share)
+  }
+
   number = match place {
     :end => {
       @sheet.add(line)
@@ -207,5 +266,32 @@ fn edit_error_text(mistake: EditError) -> Text {
     :duplicate(component, number) => {
       "{component.title} is already on line {number}; change it with \"edit {number} SHARE\""
     }
+  }
+}
+
+// Whether `now` is `was` with this line in its place, and no other change.
+spec fn is_put(was: Sheet, now: Sheet, place: Place, component: Component, share: Share) -> Bool {
+  line = Line { component, share }
+  now.tolerance == was.tolerance and match place {
+    :end => now.lines == was.lines + [line]
+    :line(number) =>
+      1 <= number <= was.lines.size and now.lines == was.lines.with_item_at(number - 1, line)
+  }
+}
+
+// Whether a line was put in its place if its name was sure, and otherwise asked about.
+spec fn is_put_or_asked(
+  was: Sheet,
+  now: Session,
+  place: Place,
+  name: Text,
+  share: Share,
+  found: lookup.Match,
+) -> Bool {
+  match found {
+    :sure(component) => is_put(was, now.sheet, place, component, share)
+    :candidates(candidates) => now.sheet == was
+      and now.question == Question { place, name, share, candidates }
+    :unknown => false
   }
 }
