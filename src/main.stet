@@ -4,8 +4,17 @@ import io
 import screen_io
 import terminal
 import extra/prompt
+import ./commands
 import ./completion
 import ./session { Session }
+import ./storage
+
+// Only a save changes a file, and only "save!" replaces one whatever it holds.
+claim never uses files except [files.read, storage.save, storage.overwrite]
+
+claim before storage.overwrite(_, _) inside Session.enter {
+  last commands.parse(_) returned :save(_, true)
+}
 
 // Builds gas blends line by line. Type "help" at the console for its commands.
 data Options {}

@@ -163,6 +163,23 @@ test "a sheet is saved, reopened and edited, even if it doesn't sum yet" with sc
   })
 }
 
+test "a file from the first version still opens" with scenarios {
+  with_console(() => {
+    write_file(
+      "old.sheet",
+      `{"tolerance": 0.500000000, "lines": [`
+        + `{"component": "n_butane", "share": {"amount": 9.500000000, "unit": "percent"}},`
+        + `{"component": "carbon_dioxide", "share": {"amount": 0.000000001, "unit": "moles"}}]}`,
+    )
+    expect piped(["open old"]).stdout == """
+      1  n-butane                   9.5%
+      2  carbon dioxide  0.000000001 mol
+      total 9.5% and 0.000000001 mol, tolerance 0.5%
+
+      """
+  })
+}
+
 test "only save! replaces another sheet" with scenarios {
   with_console(() => {
     _ = piped(["c1 1%", "save a"])

@@ -50,6 +50,20 @@ pub fn Session.enter(edit self, typed: Str) {
 
   claim before Session.choose(_, number) { typed.trim().to_int() == number }
 
+  // What's saved is this sheet, under the name that was typed or else its own.
+  claim before storage.save(name, sheet, last) {
+    commands.parse(typed) is :save(given, false)
+      and name == (given else (old @saved)?.name)
+      and sheet == old @sheet
+      and last == old @saved
+  }
+
+  claim before storage.overwrite(name, sheet) {
+    commands.parse(typed) is :save(given, true)
+      and name == (given else (old @saved)?.name)
+      and sheet == old @sheet
+  }
+
   // "finish" prints the blend, or else the gap and no figures.
   claim if typed.trim().to_int() is none and commands.parse(typed) returns :finish {
     if blend.normalize(old @sheet) returns mixture {

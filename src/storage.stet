@@ -23,6 +23,17 @@ pub fn Problem.message(self) -> Text {
 }
 
 pub fn open(name: Name) -> Saved {
+  // A file that holds what was saved opens as that sheet.
+  claim every io.read(path, _) returned contents {
+    path == path_of(name) and every sheet: Sheet {
+      if is_file_of(contents, sheet) { succeeds and result.sheet == sheet }
+    }
+  }
+
+  claim if succeeds {
+    result.name == name and any io.read(_, _) returned contents { result.contents == contents }
+  }
+
   contents = io.read(path_of(name)) catch io.Error { reason: :missing, .. } {
     fail Problem.missing(name)
   }
@@ -31,8 +42,25 @@ pub fn open(name: Name) -> Saved {
   Saved { name, sheet, contents }
 }
 
-// Only replaces a file if it still holds what `last` says.
 pub fn save(name: Name, sheet: Sheet, last: Saved?) -> Saved {
+  // It writes this sheet, and only over nothing or over what this session has seen there.
+  claim never uses files except [Snapshot.replace_if_unchanged]
+  claim before Snapshot.replace_if_unchanged(expected, path, contents, _) {
+    path == path_of(name)
+      and is_file_of(contents, sheet)
+      and if expected.bytes is some(replaced) {
+        last is some(seen) and seen.name == name and seen.contents == replaced
+      }
+  }
+
+  claim if succeeds {
+    result.name == name
+      and result.sheet == sheet
+      and any Snapshot.replace_if_unchanged(_, _, contents, _) returned _ {
+        result.contents == contents
+      }
+  }
+
   contents = encode(sheet).into_bytes()
   known = if last is some(saved) and saved.name == name { some(copy saved.contents) } else { none }
   Snapshot { bytes: known }.replace_if_unchanged(
@@ -46,6 +74,15 @@ pub fn save(name: Name, sheet: Sheet, last: Saved?) -> Saved {
 }
 
 pub fn overwrite(name: Name, sheet: Sheet) -> Saved {
+  claim never uses files except [io.save]
+  claim before io.save(path, contents, _) { path == path_of(name) and is_file_of(contents, sheet) }
+
+  claim if succeeds {
+    result.name == name
+      and result.sheet == sheet
+      and any io.save(_, contents, _) returned _ { result.contents == contents }
+  }
+
   contents = encode(sheet).into_bytes()
   io.save(path_of(name), contents)
   Saved { name, sheet, contents }
@@ -55,11 +92,17 @@ pub fn list() -> List<Text> {
   io.list_names(".").filter_map(file => file.strip_suffix(extension).map(name => "{name}"))
 }
 
+spec fn is_file_of(contents: [u8], sheet: Sheet) -> Bool {
+  is_utf8(contents)
+    and not contents.starts_with("\u{feff}")
+    and json.means_as_saved(contents, sheet)
+}
+
 fn path_of(name: Name) -> Path { "./{name}{extension}" }
 
 fn encode(sheet: Sheet) -> Text {
   // What's saved reads back as the same sheet.
-  claim json.means_as_saved(result, sheet) and json.try_decode<Sheet>(result) == sheet
+  claim is_file_of(result, sheet) and json.try_decode<Sheet>(result) == sheet
 
   json.pretty(json.encode(sheet)) + "\n"
 }
