@@ -1,0 +1,183 @@
+// Two consoles share a folder and take turns, and each is compared with a plain model of NOTES.md.
+import system { FakeDisk, FakeStdout }
+import ./sheet { Amount, Tolerance }
+
+with Fs, Disk, FileInfo, FileControl = FakeDisk.new(), Console, Stdout = FakeStdout.new()
+
+// There are few of each thing, so that steps often name the same one.
+table Gas   | typed: Str | component: Component {
+  methane   | "c1"       | :methane
+  butane    | "nc4"      | :n_butane
+  isobutane | "isob"     | :isobutane
+}
+
+table Portion | typed: Str | share: Share {
+  half        | "50%"      | Share { amount: 50, unit: :percent }
+  moles       | "2.5 mol"  | Share { amount: 2.5, unit: :moles }
+}
+
+type File = a | b
+type Number = Int where 0 <= it <= 3
+
+type Step =
+  | add(Gas, Portion)
+  | add_c4(Portion)
+  | answer(Number)
+  | change(Number, Gas?, Portion)
+  | change_to_c4(Number, Portion)
+  | remove(Number)
+  | tolerance(Number)
+  | finish
+  | mistake
+  | new
+  | save(File?, insists: Bool)
+  | open(File)
+
+fn Step.typed(self) -> Text {
+  match self {
+    :add(gas, portion) => "{gas.typed} {portion.typed}"
+    :add_c4(portion) => "c4 {portion.typed}"
+    :answer(number) => "{number}"
+    :change(number, gas, portion) => "edit {number} {gas?.typed else ""} {portion.typed}"
+    :change_to_c4(number, portion) => "edit {number} c4 {portion.typed}"
+    :remove(number) => "remove {number}"
+    :tolerance(percent) => "tolerance {percent * 25}"
+    :finish => "finish"
+    :mistake => "xenon 5%"
+    :new => "new"
+    :save(file, insists) => "{if insists { "save!" } else { "save" }} {file?.name else ""}"
+    :open(file) => "open {file.name}"
+  }
+}
+
+data Page { lines: List<Line> = [], tolerance: Tolerance = 0.01 }
+
+data Model {
+  is_interactive: Bool,
+  page: Page = Page {},
+  waiting: (Int?, Share)? = none,  // A line of "c4", with its number if it's an edit.
+  seen: (File, Page)? = none,
+  warned: Step? = none,
+}
+
+// Returns whether the step goes without an error.
+fn Model.enter(edit self, step: Step, edit files: Map<File, Page>) -> Bool {
+  warned = @warned.take()
+  was_waiting = step is not :answer(_) and @waiting.take() is not none
+  has_changes = @page != if @seen is some((_, page)) { page } else { Page {} }
+  if @is_interactive and has_changes and step is :new | :open(_) and warned != step {
+    @warned = step
+    return false
+  }
+
+  @run(step, edit files) and not was_waiting
+}
+
+fn Model.run(edit self, step: Step, edit files: Map<File, Page>) -> Bool {
+  match step {
+    :add(gas, portion) => return @put(none, gas.component, portion.share)
+    :add_c4(portion) => @waiting = (none, portion.share)
+    :answer(choice) => {
+      if choice is not 1 | 2 { return false }
+      (number, share) = @waiting.take() else return false
+      return @put(number, if choice == 1 { :n_butane } else { :isobutane }, share)
+    }
+    :change(number, gas, portion) => {
+      line = @page.lines.get(number - 1) else return false
+      return @put(number, gas?.component else line.component, portion.share)
+    }
+    :change_to_c4(number, portion) => {
+      if @page.lines.get(number - 1) is none { return false }
+      @waiting = (number, portion.share)
+    }
+    :remove(number) => {
+      if @page.lines.get(number - 1) is none { return false }
+      _ = @page.lines.remove(number - 1)
+    }
+    :tolerance(quarters) => @page.tolerance = Tolerance.units(quarters * 25_000_000_000)
+    :finish => {
+      halves = @page.lines.count(line => line.share.unit == :percent)
+      if halves < @page.lines.size { return halves < 2 }
+      return (halves - 2).abs() * 50_000_000_000 <= @page.tolerance.units
+    }
+    :mistake => return false
+    :new => (@page, @seen) = (Page {}, none)
+    :save(given, insists) => {
+      file = given else @seen.map(((name, _)) => name) else return false
+      expected = if @seen is some((name, page)) and name == file { some(copy page) } else { none }
+      if not insists and files.get(file) != expected { return false }
+      files[file] = @page
+      @seen = (file, @page)
+    }
+    :open(file) => {
+      @page = files.get(file) else return false
+      @seen = (file, @page)
+    }
+  }
+
+  true
+}
+
+fn Model.put(edit self, number: Int?, component: Component, share: Share) -> Bool {
+  for index, line in @page.lines {
+    if line.component == component and number != index + 1 { return false }
+  }
+
+  line = Line { component, share }
+  if number is some(existing) { @page.lines[existing - 1] = line } else { @page.lines.push(line) }
+  true
+}
+
+fn page_of(sheet: Sheet) -> Page { Page { lines: sheet.lines, tolerance: sheet.tolerance } }
+
+// The first console is piped, and the second is at a terminal.
+fn compare(turns: [(Bool, Step)]) {
+  var sessions = [Session.new(false), Session.new(true)]
+  var models = [Model { is_interactive: false }, Model { is_interactive: true }]
+  var files = Map<File, Page>()
+  for (is_second, step) in turns {
+    edit session = sessions[Int(is_second)]
+    edit model = models[Int(is_second)]
+    session.has_refused = false
+    session.enter(step.typed())
+    is_accepted = model.enter(step, edit files)
+    expect session.has_refused != is_accepted
+    expect page_of(session.sheet) == model.page
+    for file, page in files { expect page_of(storage.open(file.name).sheet) == page }
+    expect storage.list().size == files.size
+  }
+}
+
+test "two consoles agree with a plain model" (turns: List<(Bool, Step)>) { compare(turns) }
+
+// Generated lists seldom have the two or three particular steps that a rule about saving needs.
+test "they agree after any two steps on a sheet that both have opened" {
+  steps: List<Step> = [
+    :add(:isobutane, :moles),
+    :add_c4(:half),
+    :answer(1),
+    :answer(2),
+    :change_to_c4(1, :half),
+    :remove(1),
+    :tolerance(2),
+    :finish,
+    :new,
+    :save(none, false),
+    :save(:b, false),
+    :save(:a, true),
+    :open(:a),
+    :open(:b),
+  ]
+
+  is_second = each(false, true)
+  compare([
+    (false, :add(:methane, :half)),
+    (false, :save(:a, false)),
+    (true, :open(:a)),
+    (true, :add(:butane, :half)),
+    (is_second, each(steps)),
+    (each(false, true), each(steps)),
+    (true, :save(none, false)),
+    (false, :save(:a, false)),
+  ])
+}
