@@ -5,6 +5,9 @@ import ./sheet { Line, Sheet, Unit }
 // Totals count billionths of a percent or of a mole, as an Amount's `units` do.
 pub const hundred_percent: i128 = 100_000_000_000
 
+// The total of a sheet that has the largest amount of every component.
+const largest_total: i128 = i128(Int.max_value()) * Component.all.size
+
 pub data Part { component: Component, weight: i128 }
 
 // A part's mole fraction is its weight over `whole`.
@@ -14,7 +17,8 @@ pub type Blend { pub readonly parts: List<Part>, pub readonly whole: i128 }
   claim every part in @parts { part.weight >= 0 }
 
 // A gap is the total of the percent lines less 100%, so it's negative if they fall short.
-pub type Refusal = outside_tolerance(gap: i128) | no_room_for_moles(gap: i128)
+pub type Gap = i128 where -hundred_percent <= it <= largest_total
+pub type Refusal = outside_tolerance(gap: Gap) | no_room_for_moles(gap: Gap)
 
 spec fn entered(lines: [Line], unit: Unit) -> Int {
   lines.sum(line => if line.share.unit == unit { line.share.amount.units } else { 0 })
@@ -47,6 +51,8 @@ pub fn normalize(sheet: Sheet) -> Blend {
     }
   }
 
+  proof total_is_bounded(sheet, :percent)
+  proof total_is_bounded(sheet, :moles)
   percent = total(sheet.lines, :percent)
   moles = total(sheet.lines, :moles)
   excess = percent - hundred_percent
@@ -75,7 +81,12 @@ spec fn is_fraction_of(line: Line, lines: [Line], weight: Int, whole: Int) -> Bo
 
 fn weigh(lines: [Line], per_percent: i128, per_mole: i128) -> Blend {
   spec whole = per_percent * entered(lines, :percent) + per_mole * entered(lines, :moles)
-  proved require per_percent >= 0, per_mole >= 0, whole > 0
+  proved require per_percent >= 0, per_mole >= 0, 0 < whole <= largest_total * hundred_percent
+  proved require per_percent <= largest_total, per_mole <= hundred_percent
+  proved require every line in lines {
+    line.share.unit == :moles or per_percent == 1 or line.share.amount.units <= hundred_percent
+  }
+
   claim result.whole == whole
 
   parts = lines.map(line => {
@@ -87,5 +98,20 @@ fn weigh(lines: [Line], per_percent: i128, per_mole: i128) -> Blend {
     Part { component: line.component, weight: scale * line.share.amount.units }
   })
 
+  prove every part in parts { part.weight >= 0 }
+  prove parts.sum(part => part.weight) == whole
   Blend { parts, whole: parts.sum(part => part.weight) }
+}
+
+// No component is on two lines, so a sheet is no longer than the catalog.
+proof fn total_is_bounded(sheet: Sheet, unit: Unit) {
+  claim entered(sheet.lines, unit) <= largest_total
+
+  pigeonhole_in_range(sheet.lines, line => Int(line.component), 0, Component.all.size)
+  sum_bounds(
+    sheet.lines,
+    line => if line.share.unit == unit { line.share.amount.units } else { 0 },
+    0,
+    Int.max_value(),
+  )
 }

@@ -95,7 +95,7 @@ pub fn search(typed: Str) -> List<Component> {
   })
 
   // The sort is stable, so ties keep the catalog's order.
-  scored.sorted_by(((_, score)) => -score).map(((component, _)) => component)
+  scored.sorted_by(((_, score)) => -i128(score)).map(((component, _)) => component)
 }
 
 fn is_spelled(component: Component, typed: Str) -> Bool {

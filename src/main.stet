@@ -1,4 +1,8 @@
 // The blend sheet console. It reads commands until "quit" or the end of its input.
+
+// A panic would lose the unsaved sheet.
+must only panic explicitly
+
 import cli
 import io
 import screen_io

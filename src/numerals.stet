@@ -2,6 +2,8 @@
 // n / 10^places, written with that many places.
 import decimal
 
+pub type Billionths = i128 where it >= 0
+
 // units / 10^places, with no zero at the end of its decimals.
 pub spec fn shortest_decimal(units: Int, places: Int) -> [u8] {
   if places > 0 and units % 10 == 0 {
@@ -26,11 +28,10 @@ pub spec fn is_exact_ratio(text: [u8], numerator: Int, denominator: Int) -> Bool
   bottom > 0 and top * denominator == numerator * bottom
 }
 
-pub fn number_text(billionths: i128) -> Text {
-  require billionths >= 0
+pub fn number_text(billionths: Billionths) -> Text {
   claim result == shortest_decimal(billionths, 9)
 
-  var units = billionths, places = 9
+  var units = i128(billionths), places = 9
   while places > 0 and units % 10 == 0 {
     invariant 0 <= places <= 9
       and shortest_decimal(units, places) == shortest_decimal(billionths, 9)

@@ -15,6 +15,9 @@ const air_molar_mass: GramsPerMole = 28.96546
 const molar_density_numerator = 101_325 * 1_000_000
 const molar_density_denominator = 83_144_621 * 28_815
 
+// In thousandths of a MJ/m³. No component has as much as 10,000 kJ/mol, which would be 423 MJ/m³.
+const largest_heating_value = 423_000
+
 pub type Properties {
   pub readonly heating_value: MegajoulesPerCubicMeter,
   pub readonly relative_density: RelativeDensity,
@@ -48,6 +51,11 @@ pub fn Properties.of(blend: Blend) -> Properties {
     :half_up,
   )
 
+  prove every part in blend.parts {
+    part.weight * part.component.heat.units <= 10_000_000 * part.weight
+  }
+
+  prove blend.parts.sum(part => part.weight * part.component.heat.units) <= 10_000_000 * blend.whole
   heat = scaled_mean(
     blend,
     component => component.heat.units,
@@ -91,7 +99,7 @@ fn scaled_mean(
 
 // This takes the rounded figures, so that a reader who divides the printed ones gets its answer.
 fn wobbe_index(heat: Int, density: Int) -> Int {
-  require heat >= 0, density > 0
+  require 0 <= heat <= largest_heating_value, density > 0
   claim is_wobbe_index(result, heat, density)
 
   doubled = (4 * heat * heat * 100_000 / density).isqrt()

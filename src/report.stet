@@ -1,9 +1,9 @@
 // Formats sheets, blends and refusals for the console. No text here ends with a line break.
 import unicode
-import ./blend { Blend, Part, Refusal, hundred_percent, total }
+import ./blend { Blend, Gap, Part, Refusal, hundred_percent, total }
 import ./catalog { Component }
 import ./numerals {
-  fraction_text, is_exact_ratio, number_text, ratio_text, shortest_decimal, six_places,
+  Billionths, fraction_text, is_exact_ratio, number_text, ratio_text, shortest_decimal, six_places,
 }
 import ./properties { Properties }
 import ./sheet { Line, Share, Sheet }
@@ -40,14 +40,21 @@ pub fn total_text(sheet: Sheet) -> Text {
 }
 
 pub fn blend_text(sheet: Sheet, mixture: Blend) -> Text {
+  require leaves_room(sheet)
   claim result.ends_with("\n\n{fractions_text(mixture)}\n\n{figures_text(Properties.of(mixture))}")
 
   figures = figures_text(Properties.of(mixture))
   "{basis_text(sheet)}\n\n{fractions_text(mixture)}\n\n{figures}"
 }
 
+fn leaves_room(sheet: Sheet) -> Bool {
+  total(sheet.lines, :moles) == 0 or total(sheet.lines, :percent) < hundred_percent
+}
+
 // Says how the shares became fractions.
 fn basis_text(sheet: Sheet) -> Text {
+  require leaves_room(sheet)
+
   percent = total(sheet.lines, :percent)
   if percent == 0 or total(sheet.lines, :moles) == 0 {
     return "Normalized from {total_text(sheet)}."
@@ -78,6 +85,7 @@ spec fn is_row_of(row: [Text], part: Part, whole: Int) -> Bool {
 }
 
 fn fraction_row(part: Part, whole: i128) -> List<Text> {
+  require part.weight >= 0, whole > 0
   claim is_row_of(result, part, whole)
 
   [part.component.title, fraction_text(part.weight, whole), ratio_text(part.weight, whole)]
@@ -127,7 +135,7 @@ pub fn refusal_text(sheet: Sheet, refusal: Refusal) -> Text {
   }
 }
 
-fn gap_text(gap: i128) -> Text {
+fn gap_text(gap: Gap) -> Text {
   claim result == total_and_gap(gap)
 
   sum = percent_text(hundred_percent + gap)
@@ -157,8 +165,8 @@ fn share_text(share: Share) -> Text {
   }
 }
 
-pub fn percent_text(billionths: i128) -> Text { "{number_text(billionths)}%" }
-fn moles_text(billionths: i128) -> Text { "{number_text(billionths)} mol" }
+pub fn percent_text(billionths: Billionths) -> Text { "{number_text(billionths)}%" }
+fn moles_text(billionths: Billionths) -> Text { "{number_text(billionths)} mol" }
 
 fn columns(rows: [List<Text>], alignments: [unicode.Align]) -> Text {
   unicode.format_table(rows, alignments).trim_suffix("\n")
