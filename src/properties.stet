@@ -37,17 +37,18 @@ spec fn is_wobbe_index(wobbe: Int, heat: Int, density: Int) -> Bool {
 }
 
 pub fn Properties.of(blend: Blend) -> Properties {
-  // Each figure is its exact average by mole fraction, converted and then rounded once.
+  // Each figure is its exact average by mole fraction, converted and then rounded once. The
+  // constants are written out again, since a slip in their last digits seldom shows in a test.
   claim is_rounded_quotient(
     result.heating_value.units,
-    blend.parts.sum(part => part.weight * part.component.heat.units) * molar_density_numerator,
-    blend.whole * molar_density_denominator,
+    blend.parts.sum(part => part.weight * part.component.heat.units) * 101_325_000_000,
+    blend.whole * 83_144_621 * 28_815,
     :half_up,
   )
   claim is_rounded_quotient(
     result.relative_density.units,
     blend.parts.sum(part => part.weight * part.component.molar_mass.units) * 100_000,
-    blend.whole * air_molar_mass.units,
+    blend.whole * 28_965_460,
     :half_up,
   )
 
