@@ -113,6 +113,9 @@ table Mistake | typed: Str      | message: Str {
   unknown     | "xenon 5%"      | "no component matches \"xenon\"; \"catalog\" lists them all"
   no_line     | "edit 2 iso 5%" | "there's no line 2"
   no_unit     | "ethane 5"      | "a share ends with its unit, as in \"90%\" or \"2.5 mol\""
+  not_in_list | "catalog xenon" | "no component matches \"xenon\"; \"catalog\" lists them all"
+  tolerance   | "tolerance 100" | "a tolerance is at least 0% and below 100%, with up to 9 decimals"
+  usage       | "remove one"    | "expected \"remove LINE\""
   no_sheet    | "open a"        | "there's no sheet named \"a\"; \"sheets\" lists them"
   outside     | "save ../a"     | "a sheet's name can't have a slash, since it's kept in this folder"
 }
@@ -136,6 +139,7 @@ test "catalog, help and quit" with scenarios {
     expect piped(["help"]).stdout.contains("edit LINE [NAME] SHARE")
     expect piped(["quit", "show"]) == CommandResult {}
     expect run_command("--help").stdout.contains("usage")
+    expect run_command("--nonsense", input: "show").exit_code == 2
   })
 }
 
@@ -221,6 +225,20 @@ test "whatever fails during a save, the file is the old sheet or the new one" wi
   with_console(() => {
     _ = piped(["c1 1%", "save a"])
     check_all_or_nothing("", input: "open a\nedit 1 2%\n{save}")
+  })
+}
+
+test "after a refused save, the changes still count as unsaved" with scenarios {
+  with_console(() => {
+    _ = piped(["ar 1%", "save a"])
+    console = at_terminal()
+    press(console, "c1 5%\r", "line 1: methane")
+    press(console, "save a\r", "already a sheet")
+    press(console, "quit\r", "unsaved changes")
+    press(console, "save b\r", "saved b")
+    console.type_text("quit\r")
+    expect console.wait_for_exit(1s) == 0
+    expect piped(["open b"]).stdout.starts_with("1  methane  5%\n")
   })
 }
 
