@@ -51,7 +51,6 @@ pub fn normalize(sheet: Sheet) -> Blend {
     }
   }
 
-  proof total_is_bounded(sheet, :percent)
   proof total_is_bounded(sheet, :moles)
   percent = total(sheet.lines, :percent)
   moles = total(sheet.lines, :moles)

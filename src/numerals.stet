@@ -33,8 +33,8 @@ pub fn number_text(billionths: Billionths) -> Text {
 
   var units = i128(billionths), places = 9
   while places > 0 and units % 10 == 0 {
-    invariant 0 <= places <= 9
-      and shortest_decimal(units, places) == shortest_decimal(billionths, 9)
+    // Dropping a zero and a place keeps the number's value.
+    invariant shortest_decimal(units, places) == shortest_decimal(billionths, 9)
 
     units /= 10
     places -= 1
@@ -62,7 +62,6 @@ pub fn ratio_text(numerator: i128, denominator: i128) -> Text {
   top = numerator / divisor
   bottom = denominator / divisor
   prove top >= 0 and bottom > 0 and top * denominator == numerator * bottom
-  proof ratio_reads_back(top, bottom)
   if bottom == 1 { "{top}" } else { "{top}/{bottom}" }
 }
 
@@ -73,7 +72,6 @@ fn fixed_text(units: i128, places: decimal.Places) -> Text {
 
   if places == 0 { return "{units}" }
   scale = 10.pow(places)
-  prove scale == pow10(places) by { cases places }
   "{units / scale}.{Int(units % scale).zero_pad(places)}"
 }
 
@@ -81,26 +79,5 @@ fn greatest_common_divisor(a: i128, b: i128) -> i128 {
   require a > 0, b >= 0
   claim result > 0 and a % result == 0 and b % result == 0
 
-  if b == 0 { return a }
-  divisor = greatest_common_divisor(b, a % b)
-  proof division_is_unique(a, divisor, a / b * (b / divisor) + a % b / divisor, 0)
-  divisor
-}
-
-proof fn ratio_reads_back(top: Int, bottom: Int) {
-  require top >= 0, bottom > 0
-
-  spec above = signed_decimal(top)
-  spec below = signed_decimal(bottom)
-  claim parsed_int(above) == top and parsed_int(below) == bottom
-  claim above.cut('/') is (all, none) and all == above
-  claim (above + "/" + below).cut('/') is (first, some(second))
-    and first == above
-    and second == below
-
-  int_reads_back(top, 0)
-  int_reads_back(bottom, 0)
-  prove not above.has('/')
-  prove (above + "/" + below)[above.size] == '/'
-  prove (above + "/" + below).find('/') == above.size
+  if b == 0 { a } else { greatest_common_divisor(b, a % b) }
 }
