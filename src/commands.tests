@@ -50,6 +50,7 @@ test "mistakes" {
   expect parse("remove 1 2") fails :usage(:remove)
   expect parse("show all") fails :usage(:show)
   expect parse(each("tolerance -1", "tolerance 100", "tolerance 1 mol")) fails :bad_tolerance
+  expect parse("{each("save", "save!", "open")} {each("a/b", `a\b`)}") fails :bad_sheet_name
 }
 
 test "a line that's printed can be typed back" (component: Component, share: Share) {

@@ -12,6 +12,11 @@ test "case, spaces and hyphens don't matter" {
   expect find(each("N-Butane", "nbutane", "n  butane", "nC4", "n-but")) == :sure(:n_butane)
 }
 
+test "no other character is ignored" {
+  byte = each(33..127)
+  if byte != '-' { expect find("c1{Char(u8(byte))}0") is not :sure(_) }
+}
+
 test "a whole name or formula beats the start of a longer one" {
   expect find("hydrogen") == :sure(:hydrogen)
   expect find("ethane") == :sure(:ethane)

@@ -321,6 +321,16 @@ test "pasted lines are entered one by one" with scenarios {
   })
 }
 
+test "pasted lines after a quit aren't entered" with scenarios {
+  with_console(() => {
+    console = at_terminal()
+    press(console, "\u{1b}[200~quit\rsave a\u{1b}[201~", "save a")
+    console.type_text("\r")
+    expect console.wait_for_exit(1s) == 0
+    expect read_file("a.sheet") is none
+  })
+}
+
 test "a terminal that can't edit lines still takes them" with scenarios {
   with_console(() => {
     console = start_command("TERM=dumb", has_terminal: true)
