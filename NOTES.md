@@ -11,6 +11,9 @@
   were entered without a copy of the standard. Compare them with one before billing by them.
 - **How can a printed Wobbe index equal a quotient that's irrational?** It's worked out from the
   two printed figures, and rounded to its last printed digit.
+- **Should a space before a digit be ignored in a name?** It is, so "co 2 5%" is carbon dioxide. But
+  then "co 2 500 mol", meant as 2,500 moles of CO, adds 500 moles of carbon dioxide without asking,
+  and "c1 0 5%", a slip for 0.5%, adds n-decane. The console's answer names what it added.
 
 ## Rules that must always hold
 1. The mole fractions are exact ratios, in the proportions that I entered, and add up to exactly one.
@@ -21,6 +24,7 @@
 5. If what I typed could mean several components, or only resembles one, I'm asked.
 6. A saved sheet reopens as I left it, and a save never replaces work that I haven't seen unless I
    insist.
+7. A line that's refused leaves my sheet as it was.
 
 ## Other rules
 - A new sheet's tolerance is 0.01%. It can be from 0 to below 100%, and a gap equal to it passes.
