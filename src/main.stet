@@ -16,6 +16,10 @@ import ./storage
 // Only a save changes a file, and only "save!" replaces one whatever it holds.
 claim never uses files except [files.read, storage.save, storage.overwrite]
 
+claim before storage.save(_, _, _) inside Session.enter {
+  last commands.parse(_) returned :save(_, _)
+}
+
 claim before storage.overwrite(_, _) inside Session.enter {
   last commands.parse(_) returned :save(_, true)
 }

@@ -161,6 +161,11 @@ fn Session.run(edit self, command: Command) {
     }
   }
 
+  // A save that's accepted has been written.
+  claim if succeeds and command is :save(_, _) {
+    storage.save returned _ or storage.overwrite returned _
+  }
+
   match command {
     :blank => {}
     :add(name, share) => @put_named(:end, name, share)
