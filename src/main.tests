@@ -338,3 +338,16 @@ test "a terminal that can't edit lines still takes them" with scenarios {
     console.signal(:kill)
   })
 }
+
+test "after Ctrl-C, a warning about unsaved changes is given afresh" with scenarios {
+  with_console(() => {
+    console = at_terminal()
+    press(console, "c1 5%\r", "line 1: methane")
+    press(console, "\u{4}", "unsaved changes")
+    press(console, "c2\u{3}", "c2^C")
+    console.type_text("\u{4}")
+    expect console.wait_for_exit(1s) is none
+    press(console, "show\r", "1  methane")
+    console.signal(:kill)
+  })
+}

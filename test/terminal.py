@@ -1,0 +1,56 @@
+#!/usr/bin/env python3
+"""Types at the built program on a real terminal, since a simulated one has no cooked Ctrl-D."""
+import os
+import pty
+import select
+
+CTRL_D = "\x04"
+PROMPT = b"\x1b[?2004h"  # The line editor turns on bracketed paste whenever it takes the keys.
+
+
+def read_until(terminal, wanted):
+    """Returns whether it was printed before the program ended."""
+    printed = b""
+    while wanted not in printed:
+        assert select.select([terminal], [], [], 30)[0], (wanted, printed)
+        try:
+            piece = os.read(terminal, 4096)
+        except OSError:  # Linux reports the end of a terminal as an error.
+            piece = b""
+        if not piece:
+            return False
+        printed += piece
+    return True
+
+
+def type_and_save(terminal, edits_lines, presses):
+    """Returns whether the program was still there to save."""
+    presses = [*presses, "save! left\r"]
+    if edits_lines:
+        # A control key has to wait for the editor, while a plain terminal queues it.
+        for keys in presses:
+            if not read_until(terminal, PROMPT):
+                return False
+            os.write(terminal, keys.encode())
+    else:
+        os.write(terminal, "".join(presses).encode())
+    return read_until(terminal, b"saved left")
+
+
+def outcome(term, presses):
+    """Starts a sheet, presses the keys, and says what has become of the sheet."""
+    pid, terminal = pty.fork()
+    if pid == 0:
+        os.execve(os.environ["PROGRAM"], ["blend"], {**os.environ, "TERM": term})
+    has_saved = type_and_save(terminal, term != "dumb", ["c1 5%\r", *presses])
+    os.close(terminal)
+    os.waitpid(pid, 0)
+    if not has_saved:
+        return "ended"
+    with open("left.sheet") as file:
+        return "kept" if "methane" in file.read() else "emptied"
+
+
+# A terminal that can't edit lines warns about Ctrl-D too.
+assert outcome("dumb", [CTRL_D]) == "kept"
+assert outcome("dumb", [CTRL_D, CTRL_D]) == "ended"
