@@ -1,10 +1,11 @@
 #!/usr/bin/env python3
 """Types at the built program on a real terminal, since a simulated one has no cooked Ctrl-D."""
+import itertools
 import os
 import pty
 import select
 
-CTRL_D = "\x04"
+CTRL_C, CTRL_D = "\x03", "\x04"
 PROMPT = b"\x1b[?2004h"  # The line editor turns on bracketed paste whenever it takes the keys.
 
 
@@ -51,6 +52,23 @@ def outcome(term, presses):
         return "kept" if "methane" in file.read() else "emptied"
 
 
+def expected(presses):
+    """Unsaved work only goes when the same way of discarding it is asked for twice running."""
+    asked = ["quit\r" if keys == CTRL_D else keys for keys in presses]
+    for index in range(1, len(asked)):
+        if asked[index - 1] == asked[index] == "quit\r":
+            return "ended"
+        if asked[index - 1] == asked[index] == "new\r":
+            return "ended" if "quit\r" in asked[index:] else "emptied"
+    return "kept"
+
+
 # A terminal that can't edit lines warns about Ctrl-D too.
 assert outcome("dumb", [CTRL_D]) == "kept"
 assert outcome("dumb", [CTRL_D, CTRL_D]) == "ended"
+
+# Without the line editor, Ctrl-C is a signal, and not a key that the console reads.
+KEYS = [CTRL_D, "quit\r", "new\r", "\r", "show\r", "iso 1%\r", "1\r"]
+for term, keys in [("xterm", KEYS + [CTRL_C]), ("dumb", KEYS)]:
+    for presses in itertools.product(keys, repeat=3):
+        assert outcome(term, presses) == expected(presses), (term, presses)
