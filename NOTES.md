@@ -40,5 +40,5 @@
 - `finish` doesn't close the sheet, and a sheet that doesn't sum can still be saved.
 - `save` won't replace another sheet, or one that has changed since this console read it. `save!` will.
 - At a terminal, `new`, `open`, `quit` and Ctrl-D have to be given twice running to discard unsaved
-  changes. Piped input isn't warned.
+  changes. Any other line in between, or Ctrl-C, starts the count again. Piped input isn't warned.
 - History lasts for one sitting.

@@ -6,6 +6,7 @@ must only panic explicitly
 import cli
 import io
 import screen_io
+import system
 import terminal
 import extra/prompt
 import ./commands
@@ -41,20 +42,27 @@ fn read_edited_lines(edit session: Session) {
       :text(typed) => for line in typed.split('\n') {
         if not session.has_quit { session.enter(line) }
       }
-      :interrupted => session.drop_question()
+      // Like an empty line, Ctrl-C backs out of a question or a warning.
+      :interrupted => session.enter("")
       :eof => session.enter("quit")
     }
   }
 }
 
+// A terminal can be read again after Ctrl-D, which an io.Reader would take as the end for good.
 fn read_plain_lines(edit session: Session) {
-  var input = io.stdin()
   while not session.has_quit {
-    match input.read_line() {
-      some(line) => session.enter(line.utf8_lossy())
-      none => session.enter("quit")
-    }
+    enter_or_quit(edit session, io.read_stdin_line(system.no_limit))
   }
+}
+
+fn read_piped_lines(edit session: Session) {
+  var input = io.stdin()
+  while not session.has_quit { enter_or_quit(edit session, input.read_line()) }
+}
+
+fn enter_or_quit(edit session: Session, line: List<u8>?) {
+  session.enter(if line is some(typed) { typed.utf8_lossy() } else { "quit" })
 }
 
 fn converse(edit session: Session) {
@@ -66,7 +74,7 @@ fn main() -> u8 {
   _ = cli.read<Options>("blend") catch e { return cli.report(e) }
   is_interactive = Terminal.is_terminal(:input)
   var session = Session.new(is_interactive)
-  (if is_interactive { converse(edit session) } else { read_plain_lines(edit session) }) catch e {
+  (if is_interactive { converse(edit session) } else { read_piped_lines(edit session) }) catch e {
     return io.report(2, "blend: {e}")
   }
 

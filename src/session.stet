@@ -91,7 +91,7 @@ pub fn Session.enter(edit self, typed: Str) {
 }
 
 // Gives up on the line that's waiting for a choice, if there is one.
-pub fn Session.drop_question(edit self) {
+fn Session.drop_question(edit self) {
   question = @question.take() else return
   @refuse("nothing was chosen for \"{question.name}\", so the sheet is unchanged")
 }
