@@ -351,3 +351,28 @@ test "after Ctrl-C, a warning about unsaved changes is given afresh" with scenar
     console.signal(:kill)
   })
 }
+
+// Pastes the text at the prompt, and presses Enter.
+fn paste(console: HostProcess, text: Str) { console.type_text("\u{1b}[200~{text}\u{1b}[201~\r") }
+
+test "a paste whose open is held up by unsaved changes doesn't edit the old sheet" with scenarios {
+  with_console(() => {
+    _ = piped(["c1 90 mol", "save lean", "new", "c1 70 mol", "save rich"])
+    lean = read_file("lean.sheet")
+    console = at_terminal()
+    press(console, "open lean\rn2 1 mol\r", "line 2: nitrogen")
+    paste(console, "open rich\redit 1 75 mol\rsave")
+    press(console, "show\r", "2  nitrogen")
+    expect read_file("lean.sheet") == lean
+    console.signal(:kill)
+  })
+}
+
+test "the line break that ends a paste doesn't answer its question" with scenarios {
+  with_console(() => {
+    console = at_terminal()
+    paste(console, "c1 90%\riso 2%\r")
+    press(console, "2\r", "line 2: isopentane 2%")
+    console.signal(:kill)
+  })
+}
