@@ -376,3 +376,37 @@ test "the line break that ends a paste doesn't answer its question" with scenari
     console.signal(:kill)
   })
 }
+
+const pasted_lines: List<Text> = ["c3 3%", "iso 4%", "edit 1 5%", "save", "new", "open b", "quit"]
+
+// Makes the sheets a and b afresh, and returns what the files hold after the sitting.
+fn files_after(sitting: fn()) -> List<Text?> {
+  _ = piped(["save! left", "c1 1%", "save! a", "edit 1 c2 2%", "save! b"])
+  sitting()
+  ["a", "b", "left"].map(name => read_file("{name}.sheet"))
+}
+
+test "a paste does what its lines do in a pipe, or stops short of discarding changes"
+    with scenarios {
+  start = each("open a\n", "open a\nn2 9%\n")
+  lines = [each(pasted_lines), each(pasted_lines), each("save", "iso 6%")]
+  last_break = each("", "\n")
+  end = "1\nsave! left\nquit\n"
+  with_console(() => {
+    pasted = files_after(() => {
+      console = at_terminal()
+      console.type_text(start.replace("\n", "\r"))
+      paste(console, lines.join("\n") + last_break)
+      console.type_text(end.replace("\n", "\r"))
+      expect console.wait_for_exit(1s) == 0
+    })
+
+    // An empty line stands for the one that's held up.
+    var readings: List<Text> = [lines.join("\n")]
+    for index, line in lines {
+      if line is "new" | "open b" | "quit" { readings.push(lines[..index].join("\n") + "\n") }
+    }
+
+    expect readings.any(run => pasted == files_after(() => { _ = piped(["{start}{run}", end]) }))
+  })
+}
