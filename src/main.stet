@@ -38,10 +38,7 @@ fn read_edited_lines(edit session: Session) {
     })
 
     match answer {
-      // A paste may hold several lines.
-      :text(typed) => for line in typed.split('\n') {
-        if not session.has_quit { session.enter(line) }
-      }
+      :text(typed) => session.enter_lines(typed)
       // Like an empty line, Ctrl-C backs out of a question or a warning.
       :interrupted => session.enter("")
       :eof => session.enter("quit")

@@ -90,6 +90,13 @@ pub fn Session.enter(edit self, typed: Str) {
   }
 }
 
+// Enters what the line editor has read, which is several lines after a paste.
+pub fn Session.enter_lines(edit self, typed: Str) {
+  for line in typed.trim_suffix("\n").split('\n') {
+    if not @has_quit { @enter(line) }
+  }
+}
+
 // Gives up on the line that's waiting for a choice, if there is one.
 fn Session.drop_question(edit self) {
   question = @question.take() else return
