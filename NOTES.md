@@ -41,4 +41,6 @@
 - `save` won't replace another sheet, or one that has changed since this console read it. `save!` will.
 - At a terminal, `new`, `open`, `quit` and Ctrl-D have to be given twice running to discard unsaved
   changes. Any other line in between, or Ctrl-C, starts the count again. Piped input isn't warned.
+- A paste stops at that warning, and the rest of it is left out. Without bracketed paste, a terminal
+  sends a paste as typing, and every line runs.
 - History lasts for one sitting.

@@ -362,8 +362,13 @@ test "a paste whose open is held up by unsaved changes doesn't edit the old shee
     console = at_terminal()
     press(console, "open lean\rn2 1 mol\r", "line 2: nitrogen")
     paste(console, "open rich\redit 1 75 mol\rsave")
-    press(console, "show\r", "2  nitrogen")
+    press(console, "", "error: the rest of the paste was left out")
+
+    // Pasting it again is asking twice.
+    paste(console, "open rich\redit 1 75 mol\rsave")
+    press(console, "", "saved rich")
     expect read_file("lean.sheet") == lean
+    expect piped(["open rich"]).stdout.starts_with("1  methane  75 mol\ntotal")
     console.signal(:kill)
   })
 }

@@ -92,8 +92,15 @@ pub fn Session.enter(edit self, typed: Str) {
 
 // Enters what the line editor has read, which is several lines after a paste.
 pub fn Session.enter_lines(edit self, typed: Str) {
-  for line in typed.trim_suffix("\n").split('\n') {
-    if not @has_quit { @enter(line) }
+  for index, line in typed.trim_suffix("\n").split('\n').list() {
+    if @has_quit { return }
+
+    // The lines after a "new" or an "open" that's held up are meant for another sheet.
+    if index > 0 and @warned_about is not none {
+      return @refuse("the rest of the paste was left out")
+    }
+
+    @enter(line)
   }
 }
 
