@@ -415,3 +415,10 @@ test "a paste does what its lines do in a pipe, or stops short of discarding cha
     expect readings.any(run => pasted == files_after(() => { _ = piped(["{start}{run}", end]) }))
   })
 }
+
+test "the start of an amount isn't taken for the end of a name" with scenarios {
+  with_console(() => {
+    result = piped([each("co 2 500 mol", "c1 0 5%"), "show"])
+    expect result.exit_code == 1 and result.stdout == piped(["show"]).stdout
+  })
+}
