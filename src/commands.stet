@@ -199,11 +199,16 @@ fn parse_entry(text: Str) -> (Text?, Share) {
 }
 
 // Whether the text is the name, if there is one, then the amount as a word of its own, and then the
-// unit. `Number.read` is std's, and is proved to give a number's exact value or none.
+// unit. The word before the amount isn't a number, or it might be the amount's start. `Number.read`
+// is std's, and is proved to give a number's exact value or none.
 spec fn is_entry(text: Str, name: Text?, share: Share) -> Bool {
   (unit, unit_size) = unit_at_end(text.lower_ascii()) else return false
   rest = text[..text.size - unit_size].trim_end()
-  if name is some(words) and not rest.starts_with(words + " ") { return false }
+  if name is some(words) {
+    if not rest.starts_with(words + " ") { return false }
+    if Number.read(words.cut_last(' ').1 else words) is not none { return false }
+  }
+
   digits = rest[if name is some(words) { words.size + 1 } else { 0 }..]
   unit == share.unit and not digits.has(' ') and Number.read(digits) == share.amount
 }

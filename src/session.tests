@@ -181,3 +181,24 @@ test "they agree after any two steps on a sheet that both have opened" {
     (false, :save(:a, false)),
   ])
 }
+
+test "a line with a stray space in its amount is refused, whatever gas it names" {
+  component = each(Component.all)
+  start = each("", "add ", "edit 1 ") + each("", component.title, component.formula, "c1")
+  var session = Session.new(false)
+  session.enter("ar 1%")
+  before = copy session.sheet
+  for digit in 0..=9 {
+    for amount in [
+      "{digit} 500 mol",
+      "{digit} 5%",
+      "{digit} .5%",
+      "{digit}. 5%",
+      "1 {digit}00 mol",
+    ] {
+      session.has_refused = false
+      session.enter("{start} {amount}")
+      expect session.has_refused and session.question is none and session.sheet == before
+    }
+  }
+}
