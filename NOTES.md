@@ -11,9 +11,6 @@
   were entered without a copy of the standard. Compare them with one before billing by them.
 - **How can a printed Wobbe index equal a quotient that's irrational?** It's worked out from the
   two printed figures, and rounded to its last printed digit.
-- **Should a space before a digit be ignored in a name?** It is, so "co 2 5%" is carbon dioxide. But
-  then "co 2 500 mol", meant as 2,500 moles of CO, adds 500 moles of carbon dioxide without asking,
-  and "c1 0 5%", a slip for 0.5%, adds n-decane. The console's answer names what it added.
 
 ## Rules that must always hold
 1. The mole fractions are exact ratios, in the proportions that I entered, and add up to exactly one.
@@ -30,6 +27,7 @@
 - A new sheet's tolerance is 0.01%. It can be from 0 to below 100%, and a gap equal to it passes.
 - A share needs its unit. It may be zero, has up to nine decimals, and is at most about 9.2 billion.
   One that doesn't fit is refused, never rounded.
+- A line that ends with two numbers is refused, since "co 2 500 mol" could be CO or CO2.
 - The decimal fractions are each rounded to six places, so only the exact ones always add up to one.
 - Water has a small gross heating value, which is the heat that it gives up as it condenses.
 - A whole name, formula or shorthand (`nC4`) picks its component, as do three or more letters that

@@ -41,6 +41,7 @@ pub type SyntaxError =
   | not_understood
   | no_unit
   | bad_amount(Text)
+  | two_numbers(Text)
   | bad_tolerance
   | bad_sheet_name
 
@@ -51,6 +52,9 @@ pub fn SyntaxError.message(self) -> Text {
     :no_unit => "a share ends with its unit, as in \"90%\" or \"2.5 mol\""
     :bad_amount(typed) => {
       "\"{typed}\" isn't an amount: write a number from 0 to 9 billion, with up to 9 decimals"
+    }
+    :two_numbers(typed) => {
+      "\"{typed}\" is two numbers: leave spaces out of an amount or a formula, as in \"co2 2500 mol\""
     }
     :bad_tolerance => "a tolerance is at least 0% and below 100%, with up to 9 decimals"
     :bad_sheet_name => "a sheet's name can't have a slash, since it's kept in this folder"
@@ -195,7 +199,12 @@ fn parse_entry(text: Str) -> (Text?, Share) {
   (before, after) = text[..text.size - spelling.size].trim_end().cut_last(' ')
   digits = after else before
   amount = parse_amount(digits) else fail SyntaxError.bad_amount(digits)
-  (if after is none { none } else { before }, Share { amount, unit })
+  if after is none { return (none, Share { amount, unit }) }
+
+  // Spaces in a name are ignored, so "co 2 500 mol" would otherwise be carbon dioxide.
+  last_word = before.cut_last(' ').1 else before
+  if Number.read(last_word) is not none { fail SyntaxError.two_numbers("{last_word} {digits}") }
+  (before, Share { amount, unit })
 }
 
 // Whether the text is the name, if there is one, then the amount as a word of its own, and then the

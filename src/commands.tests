@@ -42,6 +42,15 @@ test "an amount is never rounded or guessed at" {
   expect parse("add argon {amount}mol") fails SyntaxError.bad_amount(amount)
 }
 
+test "a name may have spaces and digits, but doesn't end with a number" {
+  share = Share { amount: 5, unit: :percent }
+  name = each("n c4", "c2 h6", "h 2 s", "co-2", "methane -")
+  expect parse("{name} 5%") == :add(name, share)
+  expect parse(
+    "{each("co", "add co", "edit 1 co", "edit 1")} 2 500 mol"
+  ) fails SyntaxError.two_numbers("2 500")
+}
+
 test "mistakes" {
   expect parse("methane 90") fails :no_unit
   expect parse(each("finsh", "carbon dioxide", "90%", "90 %")) fails :not_understood
