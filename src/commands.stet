@@ -112,10 +112,20 @@ fn parse_line(line: Str) -> Command {
     }
   }
 
-  // Only "save!" insists.
-  claim if succeeds and result is :save(_, overwrites) {
+  // Only "save!" insists, and the sheet that's saved or opened is the one that was named.
+  claim if succeeds and result is :save(name, overwrites) {
     overwrites == word.equals_no_case_ascii("save!")
+      and (overwrites or word.equals_no_case_ascii("save"))
+      and (name else "") == arguments
   }
+
+  claim if succeeds and result is :open(name) {
+    word.equals_no_case_ascii("open") and name == arguments
+  }
+
+  // No other word discards the sheet.
+  claim if succeeds and result is :new { word.equals_no_case_ascii("new") }
+  claim if succeeds and result is :quit { word.equals_no_case_ascii("quit") }
 
   if line.is_empty() { return :blank }
 
