@@ -50,6 +50,22 @@ pub fn Session.enter(edit self, typed: Str) {
 
   claim before Session.choose(_, number) { typed.trim().to_int() == number }
 
+  // Nothing but its own change is made to the sheet, before the command or after it.
+  claim if typed.trim().to_int() is some(number) and not (io.print_error called) {
+    is_choice(number, old @question, old @sheet, @sheet)
+  }
+
+  claim if typed.trim().to_int() is none
+      and commands.parse(typed) returns command
+      and io.print_error.calls.size == dropped {
+    is_change_by(command, old @sheet, self)
+  }
+
+  // The session remembers the file that it last read or wrote, and the sheet is the one it opened.
+  claim every storage.open(_) returned saved { @saved == saved and @sheet == saved.sheet }
+  claim every storage.save(_, _, _) returned saved { @saved == saved }
+  claim every storage.overwrite(_, _) returned saved { @saved == saved }
+
   // What's saved is this sheet, under the name that was typed or else its own.
   claim before storage.save(name, sheet, last) {
     commands.parse(typed) is :save(given, false)
@@ -135,12 +151,7 @@ fn Session.needs_warning(self, command: Command) -> Bool {
 }
 
 fn Session.choose(edit self, number: Int) {
-  // The line gets the candidate that has this number, and the share that was typed with its name.
-  claim if succeeds {
-    (old @question) is some(asked)
-      and 1 <= number <= asked.candidates.size
-      and is_put(old @sheet, @sheet, asked.place, asked.candidates[number - 1], asked.share)
-  }
+  claim if succeeds { is_choice(number, old @question, old @sheet, @sheet) }
 
   question = copy @question else fail SyntaxError.not_understood
   if not (1 <= number <= question.candidates.size) {
@@ -152,27 +163,9 @@ fn Session.choose(edit self, number: Int) {
 }
 
 fn Session.run(edit self, command: Command) {
-  spec was = old @sheet
-
-  // Each command makes its own change to the sheet, and no other.
-  claim if succeeds {
-    match command {
-      :add(name, share) => is_put_or_asked(was, self, :end, name, share, lookup.find(name))
-      :change(number, some(name), share) =>
-        is_put_or_asked(was, self, :line(number), name, share, lookup.find(name))
-      :change(number, none, share) => 1 <= number <= was.lines.size
-        and is_put(was, @sheet, :line(number), was.lines[number - 1].component, share)
-      :remove(number) => 1 <= number <= was.lines.size
-        and @sheet.lines == was.lines.without(number - 1)
-        and @sheet.tolerance == was.tolerance
-      :tolerance(tolerance) => @sheet.tolerance == tolerance and @sheet.lines == was.lines
-      :new => @sheet.lines.is_empty() and @sheet.tolerance == 0.01
-      :open(name) => any storage.open(opened) returned saved {
-        opened == name and @sheet == saved.sheet
-      }
-      :blank | :show | :finish | :catalog(_) | :save(_, _) | :sheets | :help | :quit =>
-        @sheet == was
-    }
+  claim if succeeds { is_change_by(command, old @sheet, self) }
+  claim if succeeds and command is :open(name) {
+    any storage.open(opened) returned saved { opened == name and @sheet == saved.sheet }
   }
 
   // A save that's accepted has been written.
@@ -300,6 +293,33 @@ fn edit_error_text(mistake: EditError) -> Text {
       "{component.title} is already on line {number}; change it with \"edit {number} SHARE\""
     }
   }
+}
+
+// Whether the command has made its own change to the sheet, and no other. What "open" brings back
+// depends on the file, so it has claims of its own.
+spec fn is_change_by(command: Command, was: Sheet, now: Session) -> Bool {
+  match command {
+    :add(name, share) => is_put_or_asked(was, now, :end, name, share, lookup.find(name))
+    :change(number, some(name), share) =>
+      is_put_or_asked(was, now, :line(number), name, share, lookup.find(name))
+    :change(number, none, share) => 1 <= number <= was.lines.size
+      and is_put(was, now.sheet, :line(number), was.lines[number - 1].component, share)
+    :remove(number) => 1 <= number <= was.lines.size
+      and now.sheet.lines == was.lines.without(number - 1)
+      and now.sheet.tolerance == was.tolerance
+    :tolerance(tolerance) => now.sheet.tolerance == tolerance and now.sheet.lines == was.lines
+    :new => now.sheet.lines.is_empty() and now.sheet.tolerance == 0.01
+    :open(_) => true
+    :blank | :show | :finish | :catalog(_) | :save(_, _) | :sheets | :help | :quit =>
+      now.sheet == was
+  }
+}
+
+// Whether the waiting line got the candidate that has this number, and the share that was typed.
+spec fn is_choice(number: Int, question: Question?, was: Sheet, now: Sheet) -> Bool {
+  question is some(asked)
+    and 1 <= number <= asked.candidates.size
+    and is_put(was, now, asked.place, asked.candidates[number - 1], asked.share)
 }
 
 // Whether `now` is `was` with this line in its place, and no other change.
