@@ -1,9 +1,15 @@
 # Notes
 
 ## Open questions about the spec
+- **Should a script stop at a line that's refused?** It goes on, and exits with 1 at its end. So if
+  `open rich` is misspelled, the `edit` and `save` after it change the sheet that was open before, and
+  replace its file. And on a sheet in moles, `finish` prints figures without a line that was refused.
+  The same goes for a paste. Stopping would be safer, but would report only the first mistake.
 - **May one sheet mix percent and moles?** We say yes. A percent line is that much of the whole
   blend, and the lines in moles divide what's left. So the tolerance only matters on a sheet with
-  no moles, and a sheet with moles is refused if its percent lines leave nothing for them.
+  no moles, and a sheet with moles is refused if its percent lines leave nothing for them. But
+  then "c1 90%" and "n2 0.5 mol", a slip for "mol%", pass as 10% nitrogen. `finish` says what the
+  moles divide. The alternative is to refuse a sheet that has both units.
 - **Which heating value, at which conditions?** We print the gross value by volume, for an ideal
   gas that's burned and metered at 15 °C and 101.325 kPa. There's no correction for
   compressibility, which would add about 0.2% for a natural gas.
@@ -41,4 +47,5 @@
   changes. Any other line in between, or Ctrl-C, starts the count again. Piped input isn't warned.
 - A paste stops at that warning, and the rest of it is left out. Without bracketed paste, a terminal
   sends a paste as typing, and every line runs.
+- On a terminal that can't edit lines (`TERM=dumb`), Ctrl-C ends the console with no warning.
 - History lasts for one sitting.
