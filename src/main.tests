@@ -422,3 +422,74 @@ test "the start of an amount isn't taken for the end of a name" with scenarios {
     expect result.exit_code == 1 and result.stdout == piped(["show"]).stdout
   })
 }
+
+fn stopped_at(line_number: Int) -> Text { "error: stopped at input line {line_number}\n" }
+
+const lean_file = `{"tolerance": 0.01, "lines": [`
+  + `{"component": "methane", "share": {"amount": 90, "unit": "percent"}}, `
+  + `{"component": "ethane", "share": {"amount": 10, "unit": "percent"}}]}`
+
+test "a script whose open is misspelled doesn't edit the sheet before it" with scenarios {
+  with_console(() => {
+    write_file("lean.sheet", lean_file)
+    listing = "1  methane  90%\n2  ethane   10%\ntotal 100%, tolerance 0.01%\n"
+    expect piped(["open lean", "open rihc", "edit 1 75%", "save"]) == CommandResult {
+      exit_code: 1,
+      stdout: listing,
+      stderr: "error: there's no sheet named \"rihc\"; \"sheets\" lists them\n" + stopped_at(2),
+    }
+
+    expect piped(["open lean"]) == CommandResult { stdout: listing }
+  })
+}
+
+test "nor does a paste, and the console stays open" with scenarios {
+  with_console(() => {
+    write_file("lean.sheet", lean_file)
+    console = at_terminal()
+    paste(console, "open lean\ropen rihc\redit 1 75%\rsave")
+    press(console, "", "lists them\nerror: the rest of the paste was left out")
+    expect read_file("lean.sheet") == lean_file
+    press(console, "n2 1%\r", "line 3: nitrogen 1% (total 101%)")
+    console.signal(:kill)
+  })
+}
+
+const butane_list = """
+  line 1: methane 90 mol (total 90 mol)
+  "butane" could be:
+    1)  n-butane   C4H10
+    2)  isobutane  C4H10
+  Type a number, or an empty line for none.
+
+  """
+
+test "a script that doesn't choose a candidate gets no figures without it" with scenarios {
+  with_console(() => {
+    expect piped(["c1 90 mol", "butane 5 mol", "n2 2 mol", "finish"]) == CommandResult {
+      exit_code: 1,
+      stdout: butane_list,
+      stderr: "error: nothing was chosen for \"butane\", so the sheet is unchanged\n"
+        + stopped_at(3),
+    }
+  })
+}
+
+test "empty lines and answers count toward where a script stopped" with scenarios {
+  with_console(() => {
+    result = piped(["c1 90 mol", "", "butane 5 mol", "1", "propane 3", "n2 2 mol", "finish"])
+    expect result.exit_code == 1 and result.stderr.ends_with(stopped_at(5))
+    expect result.stdout == butane_list + "line 2: n-butane 5 mol (total 95 mol)\n"
+  })
+}
+
+test "a refused finish stops a script too" with scenarios {
+  with_console(() => {
+    expect piped(["c1 90%", "finish", "edit 1 100%", "finish"]) == CommandResult {
+      exit_code: 1,
+      stdout: "line 1: methane 90% (total 90%)\n",
+      stderr: "error: the shares add up to 90% (10% short of 100%), and the tolerance is 0.01%\n"
+        + stopped_at(2),
+    }
+  })
+}
