@@ -54,6 +54,11 @@ fn read_plain_lines(edit session: Session) {
 }
 
 fn read_piped_lines(edit session: Session) {
+  // Once there has been an error, no command or answer is carried out, and nothing more is printed.
+  claim before Session.run(_, _) { io.print_error never called }
+  claim before Session.choose(_, _) { io.print_error never called }
+  claim before Console.print(_) { io.print_error never called }
+
   var input = io.stdin()
   while not session.has_quit { enter_or_quit(edit session, input.read_line()) }
 }

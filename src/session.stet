@@ -108,6 +108,12 @@ pub fn Session.enter(edit self, typed: Str) {
 
 // Enters what the line editor has read, which is several lines after a paste.
 pub fn Session.enter_lines(edit self, typed: Str) {
+  // Once a paste has had an error, none of it is carried out, and nothing more is printed.
+  spec is_paste = typed.trim_suffix("\n").has('\n')
+  claim before Session.run(_, _) { not is_paste or io.print_error never called }
+  claim before Session.choose(_, _) { not is_paste or io.print_error never called }
+  claim before Console.print(_) { not is_paste or io.print_error never called }
+
   for index, line in typed.trim_suffix("\n").split('\n').list() {
     if @has_quit { return }
 

@@ -151,24 +151,24 @@ fn compare(turns: [(Bool, Step)]) {
 test "two consoles agree with a plain model" (turns: List<(Bool, Step)>) { compare(turns) }
 
 // Generated lists seldom have the two or three particular steps that a rule about saving needs.
-test "they agree after any two steps on a sheet that both have opened" {
-  steps: List<Step> = [
-    :add(:isobutane, :moles),
-    :add_c4(:half),
-    :answer(1),
-    :answer(2),
-    :change_to_c4(1, :half),
-    :remove(1),
-    :tolerance(2),
-    :finish,
-    :new,
-    :save(none, false),
-    :save(:b, false),
-    :save(:a, true),
-    :open(:a),
-    :open(:b),
-  ]
+const steps: List<Step> = [
+  :add(:isobutane, :moles),
+  :add_c4(:half),
+  :answer(1),
+  :answer(2),
+  :change_to_c4(1, :half),
+  :remove(1),
+  :tolerance(2),
+  :finish,
+  :new,
+  :save(none, false),
+  :save(:b, false),
+  :save(:a, true),
+  :open(:a),
+  :open(:b),
+]
 
+test "they agree after any two steps on a sheet that both have opened" {
   is_second = each(false, true)
   compare([
     (false, :add(:methane, :half)),
@@ -179,6 +179,42 @@ test "they agree after any two steps on a sheet that both have opened" {
     (each(false, true), each(steps)),
     (true, :save(none, false)),
     (false, :save(:a, false)),
+  ])
+}
+
+// A paste of several lines ends at its first refusal, and only an answer may follow a list.
+fn Model.paste(edit self, pasted: [Step], edit files: Map<File, Page>) {
+  for step in pasted {
+    if step is not :answer(_) and @waiting.take() is not none { return }
+    if not @enter(step, edit files) { return }
+  }
+}
+
+// A batch of one step is typed, and a longer one is pasted.
+fn compare_pastes(batches: [List<Step>]) {
+  var session = Session.new(true), model = Model { is_interactive: true }
+  var files = Map<File, Page>()
+  for batch in batches {
+    if batch.is_empty() { continue }
+    session.enter_lines(batch.map(step => step.typed()).join("\n"))
+    if batch is [step] { _ = model.enter(step, edit files) } else { model.paste(batch, edit files) }
+    expect page_of(session.sheet) == model.page
+    expect (session.question is none) == (model.waiting is none)
+    for file, page in files { expect page_of(storage.open(file.name).sheet) == page }
+    expect storage.list().size == files.size
+  }
+}
+
+test "pastes and typed lines agree with the model" (batches: List<List<Step>>) {
+  compare_pastes(batches)
+}
+
+test "so does any paste of two steps, after any typed step" {
+  compare_pastes([
+    [:add(:methane, :half), :save(:a, false)],
+    [each(steps)],
+    [each(steps), each(steps)],
+    [:answer(1), :save(none, false)],
   ])
 }
 
