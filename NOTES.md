@@ -1,22 +1,16 @@
 # Notes
 
 ## Open questions about the spec
-- **Should a script stop at a line that's refused?** It goes on, and exits with 1 at its end. So if
-  `open rich` is misspelled, the `edit` and `save` after it change the sheet that was open before, and
-  replace its file. And on a sheet in moles, `finish` prints figures without a line that was refused.
-  The same goes for a paste. Stopping would be safer, but would report only the first mistake.
+- **Can a paste be stopped on a terminal that doesn't mark it?** Without bracketed paste, as with
+  `TERM=dumb`, a paste arrives as typing. Typed lines go on after a refusal, so there every line
+  runs, and rule 8 can't be kept. Pipe the lines in on such a terminal.
 - **May one sheet mix percent and moles?** We say yes. A percent line is that much of the whole
   blend, and the lines in moles divide what's left. So the tolerance only matters on a sheet with
   no moles, and a sheet with moles is refused if its percent lines leave nothing for them. But
   then "c1 90%" and "n2 0.5 mol", a slip for "mol%", pass as 10% nitrogen. `finish` says what the
   moles divide. The alternative is to refuse a sheet that has both units.
-- **Which heating value, at which conditions?** We print the gross value by volume, for an ideal
-  gas that's burned and metered at 15 °C and 101.325 kPa. There's no correction for
-  compressibility, which would add about 0.2% for a natural gas.
 - **Where does the catalog come from?** Its figures are meant to be those of ISO 6976:2016, but
   were entered without a copy of the standard. Compare them with one before billing by them.
-- **How can a printed Wobbe index equal a quotient that's irrational?** It's worked out from the
-  two printed figures, and rounded to its last printed digit.
 
 ## Rules that must always hold
 1. The mole fractions are exact ratios, in the proportions that I entered, and add up to exactly one.
@@ -28,24 +22,35 @@
 6. A saved sheet reopens as I left it, and a save never replaces work that I haven't seen unless I
    insist.
 7. A line that's refused leaves my sheet as it was.
+8. After a line of my script or paste is refused, no later line of it changes a sheet or a file, or
+   prints figures.
 
 ## Other rules
 - A new sheet's tolerance is 0.01%. It can be from 0 to below 100%, and a gap equal to it passes.
 - A share needs its unit. It may be zero, has up to nine decimals, and is at most about 9.2 billion.
   One that doesn't fit is refused, never rounded.
 - A line that ends with two numbers is refused, since "co 2 500 mol" could be CO or CO2.
+- The heating value is the gross value by volume, for an ideal gas that's burned and metered at 15 °C
+  and 101.325 kPa. There's no correction for compressibility, which would add about 0.2%.
+- The Wobbe index is worked out from the two printed figures, and rounded to its last printed digit.
 - The decimal fractions are each rounded to six places, so only the exact ones always add up to one.
 - Water has a small gross heating value, which is the heat that it gives up as it condenses.
 - A whole name, formula or shorthand (`nC4`) picks its component, as do three or more letters that
   begin only one component's name. Case, spaces and hyphens are ignored. "butane" and "pentane" ask
   which isomer.
 - Anything but a number in answer to a list of candidates drops the waiting line, which counts as a
-  refusal, and then runs as a command.
+  refusal. It then runs as a command if it was typed, but not in a script or a paste of several
+  lines, even if the list came before the paste. The end of a script drops the waiting line too.
+- A number that isn't on the list is refused, and at a terminal the list still waits. So does one that
+  a paste's last line raises.
+- A script's "stopped at input line N" names the last line that was read, counting from 1, with empty
+  lines and answers. It's printed even if no lines were left.
 - `finish` doesn't close the sheet, and a sheet that doesn't sum can still be saved.
 - `save` won't replace another sheet, or one that has changed since this console read it. `save!` will.
+- A sheet's file that's a link can be opened, but not saved to.
 - At a terminal, `new`, `open`, `quit` and Ctrl-D have to be given twice running to discard unsaved
   changes. Any other line in between, or Ctrl-C, starts the count again. Piped input isn't warned.
-- A paste stops at that warning, and the rest of it is left out. Without bracketed paste, a terminal
-  sends a paste as typing, and every line runs.
+- That warning is a refusal, so it stops a paste. A paste that stops says "the rest of the paste was
+  left out" if any of its lines weren't run. A paste of one line counts as typed.
 - On a terminal that can't edit lines (`TERM=dumb`), Ctrl-C ends the console with no warning.
 - History lasts for one sitting.

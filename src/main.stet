@@ -49,27 +49,37 @@ fn read_edited_lines(edit session: Session) {
 // A terminal can be read again after Ctrl-D, which an io.Reader would take as the end for good.
 fn read_plain_lines(edit session: Session) {
   while not session.has_quit {
-    enter_or_quit(edit session, io.read_stdin_line(system.no_limit))
+    session.enter(text_or_quit(io.read_stdin_line(system.no_limit)))
   }
 }
 
-fn read_piped_lines(edit session: Session) {
+fn read_piped_lines(edit session: Session) -> u8 {
   // Once there has been an error, no command or answer is carried out, and nothing more is printed.
   claim before Session.run(_, _) { io.print_error never called }
   claim before Session.choose(_, _) { io.print_error never called }
   claim before Console.print(_) { io.print_error never called }
 
-  var input = io.stdin()
-  while not session.has_quit { enter_or_quit(edit session, input.read_line()) }
+  var input = io.stdin(), lines_read = 0
+  while not session.has_quit {
+    line = input.read_line()
+    if line is not none { lines_read += 1 }
+    session.enter_scripted(text_or_quit(line))
+    if session.has_refused {
+      return io.report(1, "error: stopped at input line {lines_read}")
+    }
+  }
+
+  0
 }
 
-fn enter_or_quit(edit session: Session, line: List<u8>?) {
-  session.enter(if line is some(typed) { typed.utf8_lossy() } else { "quit" })
+fn text_or_quit(line: List<u8>?) -> Text {
+  if line is some(typed) { typed.utf8_lossy() } else { "quit" }
 }
 
-fn converse(edit session: Session) {
+fn converse(edit session: Session) -> u8 {
   io.print_error("Type a line such as \"methane 90%\", or \"help\". Tab completes names.")
   read_edited_lines(edit session) catch terminal.NoTerminal {} { read_plain_lines(edit session) }
+  0  // A person has seen each refusal, so the exit code needn't tell of it.
 }
 
 fn main() -> u8 {
@@ -77,9 +87,6 @@ fn main() -> u8 {
   is_interactive = Terminal.is_terminal(:input)
   var session = Session.new(is_interactive)
   (if is_interactive { converse(edit session) } else { read_piped_lines(edit session) }) catch e {
-    return io.report(2, "blend: {e}")
+    io.report(2, "blend: {e}")
   }
-
-  // A person has seen each refusal, but a script has to be told.
-  if session.has_refused and not is_interactive { 1 } else { 0 }
 }

@@ -9,6 +9,18 @@ fn with_console(scene: fn()) { scenarios.run(main, autostart: false, scene) }
 
 fn piped(lines: [Str]) -> CommandResult { run_command("", input: lines.join("\n")) }
 
+fn stopped_at(line_number: Int) -> Text { "error: stopped at input line {line_number}\n" }
+
+// Types the lines at a terminal, which goes on after a refusal. `stderr` has just the errors.
+fn typed(lines: [Str]) -> CommandResult {
+  console = start_command("TERM=dumb", has_piped_output: true, has_terminal: true)
+  console.type_text(lines.join("\r") + "\r")
+  _ = console.wait_for_exit(1s)
+  console.signal(:kill)
+  errors = console.terminal_output().lines().filter(line => line.starts_with("error: "))
+  CommandResult { stdout: console.stdout(), stderr: errors.map(line => "{line}\n").join("") }
+}
+
 test "a sales gas, from partial names to its Wobbe index" with scenarios {
   with_console(() => {
     result = piped(["meth 90%", "c2 6%", "isob 1.5%", "co2 2.5%", "finish"])
@@ -40,7 +52,8 @@ test "a sheet that doesn't sum gets no figures until its tolerance covers the ga
     expect piped(["ch4 99.5%", "finish"]) == CommandResult {
       exit_code: 1,
       stdout: "line 1: methane 99.5% (total 99.5%)\n",
-      stderr: "error: the shares add up to 99.5% (0.5% short of 100%), and the tolerance is 0.01%\n",
+      stderr: "error: the shares add up to 99.5% (0.5% short of 100%), and the tolerance is 0.01%\n"
+        + stopped_at(2),
     }
 
     expect piped(["ch4 99.5%", "tolerance 0.5", "finish"]).stdout.contains("1.000000  1\n")
@@ -82,11 +95,17 @@ test "an ambiguous name lists its candidates, and a number picks one" with scena
   })
 }
 
-test "a number that isn't listed leaves the question open" with scenarios {
+test "a number that isn't listed stops a script, and leaves a typed question open" with scenarios {
+  lines = ["iso 2%", each("0", "3", "-9223372036854775808"), "1"]
   with_console(() => {
-    result = piped(["iso 2%", each("0", "3", "-9223372036854775808"), "1"])
-    expect result.stderr == "error: choose a number from 1 to 2\n"
+    refusal = "error: choose a number from 1 to 2\n"
+    result = typed(lines)
+    expect result.stderr == refusal
     expect result.stdout.ends_with("line 1: isobutane 2% (total 2%)\n")
+
+    listed = typed(lines[..1]).stdout
+    expect piped(lines)
+      == CommandResult { exit_code: 1, stdout: listed, stderr: refusal + stopped_at(2) }
   })
 }
 
@@ -96,15 +115,18 @@ test "a choice can't put a component on a second line" with scenarios {
   })
 }
 
-test "a question that goes unanswered is reported, and the next command still runs" with scenarios {
+test "an unanswered question is reported, and only a typed command still runs" with scenarios {
   with_console(() => {
     dropped = "error: nothing was chosen for \"iso\", so the sheet is unchanged\n"
-    for lines in ["iso 2%", "iso 2%\n\n", "iso 2%\nargon 1%"] {
-      result = piped([lines])
-      expect result.exit_code == 1 and result.stderr == dropped
+    listed = typed(["iso 2%"]).stdout
+    for (after, lines_read) in [("", 1), ("\n", 1), ("\n\n", 2), ("\nargon 1%", 2), ("\nquit", 2)] {
+      expect piped(["iso 2%{after}"])
+        == CommandResult { exit_code: 1, stdout: listed, stderr: dropped + stopped_at(lines_read) }
     }
 
-    expect piped(["iso 2%", "argon 1%", "1"]).stdout.ends_with("line 1: argon 1% (total 1%)\n")
+    result = typed(["iso 2%", "argon 1%", "1"])
+    expect result.stderr.starts_with(dropped)
+    expect result.stdout.ends_with("line 1: argon 1% (total 1%)\n")
   })
 }
 
@@ -123,10 +145,14 @@ table Mistake | typed: Str      | message: Str {
 test "a mistake is named, and leaves the sheet as it was" with scenarios {
   mistake = each(Mistake.all)
   with_console(() => {
-    expect piped(["methane 90%", mistake.typed, "show"]) == CommandResult {
+    start: List<Str> = ["methane 90%", "save! b"]  // It's saved, so that "open" isn't held up.
+    lines = start + [mistake.typed, "show"]
+    refusal = "error: {mistake.message}\n"
+    expect typed(lines) == CommandResult { stdout: piped(start + ["show"]).stdout, stderr: refusal }
+    expect piped(lines) == CommandResult {
       exit_code: 1,
-      stdout: piped(["methane 90%", "show"]).stdout,
-      stderr: "error: {mistake.message}\n",
+      stdout: piped(start).stdout,
+      stderr: refusal + stopped_at(3),
     }
   })
 }
@@ -189,8 +215,8 @@ test "only save! replaces another sheet" with scenarios {
     _ = piped(["c1 1%", "save a"])
     before = read_file("a.sheet")
     taken = "error: there's already a sheet named \"a\"; \"save! a\" replaces it\n"
-    expect piped(["c2 2%", "save a"]).stderr == taken
-    expect piped(["open a", "new", "save a"]).stderr == taken
+    expect piped(["c2 2%", "save a"]).stderr == taken + stopped_at(2)
+    expect piped(["open a", "new", "save a"]).stderr == taken + stopped_at(3)
     expect piped(["open a", "new", "save"]).stderr.contains("no name yet")
     expect read_file("a.sheet") == before
 
@@ -209,7 +235,8 @@ test "a save doesn't undo what another console has saved meanwhile" with scenari
 
     slower.type_text("c3 3%\nsave\nquit\n")
     expect slower.wait_for_exit(1m) == 1
-    expect slower.stderr() == "error: something else has changed \"a\"; \"save! a\" replaces it\n"
+    expect slower.stderr()
+      == "error: something else has changed \"a\"; \"save! a\" replaces it\n" + stopped_at(3)
     expect piped(["open a"]).stdout.contains("ethane   2%")
   })
 }
@@ -247,9 +274,9 @@ test "a file that breaks a sheet's rules isn't opened" with scenarios {
   with_console(() => {
     _ = piped(["c1 1%", "c2 7%", "save a"])
     write_file("a.sheet", (read_file("a.sheet") else panic("it was saved")).replace(good, bad))
-    result = piped(["ar 5%", "open a", "show"])
+    result = typed(["ar 5%", "save! b", "open a", "show"])
     expect result.stderr.starts_with("error: a.sheet isn't a valid sheet: ")
-    expect result.stdout == piped(["ar 5%", "show"]).stdout
+    expect result.stdout == piped(["ar 5%", "save! b", "show"]).stdout
   })
 }
 
@@ -391,39 +418,50 @@ fn files_after(sitting: fn()) -> List<Text?> {
   ["a", "b", "left"].map(name => read_file("{name}.sheet"))
 }
 
-test "a paste does what its lines do in a pipe, or stops short of discarding changes"
+// Types the lines as a careful person would, who stops at an error or at a list of candidates.
+fn type_until_refused(console: HostProcess, lines: [Text]) {
+  for line in lines {
+    is_asked = console.terminal_output().contains("could be:")
+    console.type_text(if is_asked { "\r" } else { "{line}\r" })
+    if becomes_true(10ms, () => console.terminal_output().contains("error: ")) { return }
+  }
+}
+
+fn files_after_terminal(start: Str, enter: fn(HostProcess)) -> List<Text?> {
+  files_after(() => {
+    console = at_terminal()
+    console.type_text(start.replace("\n", "\r"))
+    enter(console)
+    console.type_text("1\rsave! left\rquit\r")
+    expect console.wait_for_exit(1s) == 0
+  })
+}
+
+test "a paste or a script does what its lines do when they're typed, up to the first refusal"
     with scenarios {
   start = each("open a\n", "open a\nn2 9%\n")
   lines = [each(pasted_lines), each(pasted_lines), each("save", "iso 6%")]
   last_break = each("", "\n")
-  end = "1\nsave! left\nquit\n"
   with_console(() => {
-    pasted = files_after(() => {
-      console = at_terminal()
-      console.type_text(start.replace("\n", "\r"))
-      paste(console, lines.join("\n") + last_break)
-      console.type_text(end.replace("\n", "\r"))
-      expect console.wait_for_exit(1s) == 0
-    })
+    pasted = files_after_terminal(start, console => paste(console, lines.join("\n") + last_break))
+    expect pasted == files_after_terminal(start, console => type_until_refused(console, lines))
 
-    // An empty line stands for the one that's held up.
+    // A script isn't warned, so it can go further. Nor is it there to save "left" after a refusal.
     var readings: List<Text> = [lines.join("\n")]
     for index, line in lines {
-      if line is "new" | "open b" | "quit" { readings.push(lines[..index].join("\n") + "\n") }
+      if line is "new" | "open b" | "quit" { readings.push(lines[..index].join("\n")) }
     }
 
-    expect readings.any(run => pasted == files_after(() => { _ = piped(["{start}{run}", end]) }))
+    expect readings.any(run => pasted[..2] == files_after(() => { _ = piped([start + run]) })[..2])
   })
 }
 
 test "the start of an amount isn't taken for the end of a name" with scenarios {
   with_console(() => {
-    result = piped([each("co 2 500 mol", "c1 0 5%"), "show"])
-    expect result.exit_code == 1 and result.stdout == piped(["show"]).stdout
+    lines = [each("co 2 500 mol", "c1 0 5%"), "show"]
+    expect piped(lines).exit_code == 1 and typed(lines).stdout == piped(["show"]).stdout
   })
 }
-
-fn stopped_at(line_number: Int) -> Text { "error: stopped at input line {line_number}\n" }
 
 const lean_file = `{"tolerance": 0.01, "lines": [`
   + `{"component": "methane", "share": {"amount": 90, "unit": "percent"}}, `
@@ -491,5 +529,28 @@ test "a refused finish stops a script too" with scenarios {
       stderr: "error: the shares add up to 90% (10% short of 100%), and the tolerance is 0.01%\n"
         + stopped_at(2),
     }
+  })
+}
+
+table Paste   | text: Str             | errors: Int | is_cut_short: Bool {
+  accepted    | "c1 1%\riso 2%\r1"    | 0           | false
+  last_line   | "c1 1%\rxenon 2%\r"   | 1           | false
+  first_line  | "xenon 2%\rc1 1%"     | 2           | true
+  not_listed  | "iso 2%\r7"           | 1           | false
+  before_more | "iso 2%\r7\r1"        | 2           | true
+  unanswered  | "iso 2%\rquit"        | 2           | true
+  warned      | "c1 1%\rnew\rnew"     | 2           | true
+  from_dos    | "iso 2%\r\n1\r\nshow" | 0           | false
+}
+
+test "a paste says that its rest was left out just when a line wasn't run" with scenarios {
+  case = each(Paste.all)
+  with_console(() => {
+    console = at_terminal()
+    paste(console, case.text)
+    expect console.wait_for_exit(1s) is none
+    expect screen(console).count("error: ") == case.errors
+    expect screen(console).contains("the rest of the paste was left out") == case.is_cut_short
+    console.signal(:kill)
   })
 }

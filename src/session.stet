@@ -14,8 +14,8 @@ pub type Session {
   sheet: Sheet,
   saved: storage.Saved? = none,
   question: Question? = none,
-  warned_about: Command? = none,  // The last command, if it would have discarded changes.
-  pub readonly has_refused: Bool = false,
+  warned_about: Command? = none,           // The last command, if it would have discarded changes.
+  pub readonly has_refused: Bool = false,  // Whether the last line got an error.
   pub readonly has_quit: Bool = false,
 }
 
@@ -41,7 +41,7 @@ pub fn Session.enter(edit self, typed: Str) {
     @sheet == old @sheet and @saved == old @saved and @has_quit == old @has_quit
   }
 
-  claim @has_refused == (old @has_refused or io.print_error called)
+  claim @has_refused == (io.print_error called)
 
   // What runs is what was typed, on the sheet as it stands.
   claim before Session.run(session, command) {
@@ -94,6 +94,7 @@ pub fn Session.enter(edit self, typed: Str) {
     }
   }
 
+  @has_refused = false
   @answer_or_run(typed) catch failure {
     @refuse(match failure {
       SyntaxError(mistake) => mistake.message()
@@ -106,6 +107,16 @@ pub fn Session.enter(edit self, typed: Str) {
   }
 }
 
+// Enters a line of a script or of a paste. Only an answer can follow a list of candidates there,
+// since any other line was written as if the waiting one had been accepted.
+pub fn Session.enter_scripted(edit self, typed: Str) {
+  if @is_left_unanswered(typed) { @drop_question() } else { @enter(typed) }
+}
+
+fn Session.is_left_unanswered(self, typed: Str) -> Bool {
+  @question is not none and typed.trim().to_int() is none
+}
+
 // Enters what the line editor has read, which is several lines after a paste.
 pub fn Session.enter_lines(edit self, typed: Str) {
   // Once a paste has had an error, none of it is carried out, and nothing more is printed.
@@ -114,15 +125,15 @@ pub fn Session.enter_lines(edit self, typed: Str) {
   claim before Session.choose(_, _) { not is_paste or io.print_error never called }
   claim before Console.print(_) { not is_paste or io.print_error never called }
 
-  for index, line in typed.trim_suffix("\n").split('\n').list() {
-    if @has_quit { return }
+  text = typed.trim_suffix("\n")
+  if not text.has('\n') { return @enter(text) }
 
-    // The lines after a "new" or an "open" that's held up are meant for another sheet.
-    if index > 0 and @warned_about is not none {
-      return @refuse("the rest of the paste was left out")
-    }
-
-    @enter(line)
+  lines = text.split('\n').list()
+  for index, line in lines {
+    is_any_left = @is_left_unanswered(line) or index + 1 < lines.size
+    @enter_scripted(line)
+    if @has_refused and is_any_left { @refuse("the rest of the paste was left out") }
+    if @has_refused or @has_quit { return }
   }
 }
 
@@ -150,7 +161,7 @@ fn Session.answer_or_run(edit self, typed: Str) {
   @run(command)
 }
 
-// A script isn't warned, since its later lines would then land on the wrong sheet.
+// A script isn't warned, since it couldn't ask a second time.
 fn Session.needs_warning(self, command: Command) -> Bool {
   is_saved = @sheet == (@saved?.sheet else Sheet.new())
   @is_interactive and not is_saved and command is :new | :open(_) | :quit

@@ -138,7 +138,6 @@ fn compare(turns: [(Bool, Step)]) {
   for (is_second, step) in turns {
     edit session = sessions[Int(is_second)]
     edit model = models[Int(is_second)]
-    session.has_refused = false
     session.enter(step.typed())
     is_accepted = model.enter(step, edit files)
     expect session.has_refused != is_accepted
@@ -232,7 +231,6 @@ test "a line with a stray space in its amount is refused, whatever gas it names"
       "{digit}. 5%",
       "1 {digit}00 mol",
     ] {
-      session.has_refused = false
       session.enter("{start} {amount}")
       expect session.has_refused and session.question is none and session.sheet == before
     }

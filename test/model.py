@@ -97,4 +97,6 @@ assert not check([(name, LARGEST, "%") for name in CATALOG], 0)
 
 # A long session, and a very long line.
 assert console(["isob 1 mol", "finish", "remove 1"] * 10_000).returncode == 0
+stopped = console(["isob 1 mol", "remove 1"] * 100_000 + ["finish", "show"])
+assert stopped.stderr.endswith("\nerror: stopped at input line 200001\n"), stopped.stderr
 assert console(["x" * 1_000_000 + " 5%"]).stderr.startswith("error: no component matches")
