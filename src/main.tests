@@ -554,3 +554,52 @@ test "a paste says that its rest was left out just when a line wasn't run" with 
     console.signal(:kill)
   })
 }
+
+test "a line in moles doesn't turn the tolerance off" with scenarios {
+  with_console(() => {
+    expect piped(["c1 90%", "n2 0.5 mol", "finish"]) == CommandResult {
+      exit_code: 1,
+      stdout: "line 1: methane 90% (total 90%)\nline 2: nitrogen 0.5 mol (total 90% and 0.5 mol)\n",
+      stderr: "error: line 1 is in percent and line 2 is in moles; give every line the same unit\n"
+        + stopped_at(3),
+    }
+  })
+}
+
+test "a share of zero has a unit too" with scenarios {
+  with_console(() => {
+    result = piped(["c1 60%", "c2 40%", "n2 0 mol", "finish"])
+    expect result.exit_code == 1 and result.stdout.ends_with("nitrogen 0 mol (total 100%)\n")
+    expect result.stderr.starts_with("error: line 1 is in percent and line 3 is in moles;")
+  })
+}
+
+test "a saved sheet that has both units is put right line by line" with scenarios {
+  with_console(() => {
+    expect piped(["c1 90%", "n2 0.5 mol", "save mixed"]).exit_code == 0
+    result = piped(["open mixed", "butane 9.5%", "2", "edit 2 0.5%", "finish"])
+    expect result.exit_code == 0 and result.stdout == """
+      1  methane       90%
+      2  nitrogen  0.5 mol
+      total 90% and 0.5 mol, tolerance 0.01%
+      "butane" could be:
+        1)  n-butane   C4H10
+        2)  isobutane  C4H10
+      Type a number, or an empty line for none.
+      line 3: isobutane 9.5% (total 99.5% and 0.5 mol)
+      line 2: nitrogen 0.5% (total 100%)
+      Normalized from 100%.
+
+      Component  Mole fraction  Exactly
+      methane         0.900000  9/10
+      nitrogen        0.005000  1/200
+      isobutane       0.095000  19/200
+
+      Gross heating value  45.467 MJ/m³
+      Relative density     0.69393
+      Wobbe index          54.581 MJ/m³
+      (ideal gas, burned and metered at 15 °C and 101.325 kPa)
+
+      """
+  })
+}
