@@ -94,6 +94,11 @@ pub fn Session.enter(edit self, typed: Str) {
     }
   }
 
+  // No line gets figures for a sheet that has both units.
+  claim before report.figures_text(_) {
+    every line in (old @sheet).lines { line.share.unit == (old @sheet).lines[0].share.unit }
+  }
+
   @has_refused = false
   @answer_or_run(typed) catch failure {
     @refuse(match failure {
