@@ -4,11 +4,6 @@
 - **Can a paste be stopped on a terminal that doesn't mark it?** Without bracketed paste, as with
   `TERM=dumb`, a paste arrives as typing. Typed lines go on after a refusal, so there every line
   runs, and rule 8 can't be kept. Pipe the lines in on such a terminal.
-- **May one sheet mix percent and moles?** We say yes. A percent line is that much of the whole
-  blend, and the lines in moles divide what's left. So the tolerance only matters on a sheet with
-  no moles, and a sheet with moles is refused if its percent lines leave nothing for them. But
-  then "c1 90%" and "n2 0.5 mol", a slip for "mol%", pass as 10% nitrogen. `finish` says what the
-  moles divide. The alternative is to refuse a sheet that has both units.
 - **Where does the catalog come from?** Its figures are meant to be those of ISO 6976:2016, but
   were entered without a copy of the standard. Compare them with one before billing by them.
 
@@ -24,11 +19,14 @@
 7. A line that's refused leaves my sheet as it was.
 8. After a line of my script or paste is refused, no later line of it changes a sheet or a file, or
    prints figures.
+9. I never get figures for a sheet that has lines in both percent and moles.
 
 ## Other rules
 - A new sheet's tolerance is 0.01%. It can be from 0 to below 100%, and a gap equal to it passes.
 - A share needs its unit. It may be zero, has up to nine decimals, and is at most about 9.2 billion.
   One that doesn't fit is refused, never rounded.
+- `finish` refuses both units even if a share is zero. It names the first line in each, before any
+  complaint about the sum. A sheet in moles needn't add up to anything, unless it has no gas at all.
 - A line that ends with two numbers is refused, since "co 2 500 mol" could be CO or CO2.
 - The heating value is the gross value by volume, for an ideal gas that's burned and metered at 15 °C
   and 101.325 kPa. There's no correction for compressibility, which would add about 0.2%.

@@ -18,7 +18,7 @@ pub type Blend { pub readonly parts: List<Part>, pub readonly whole: i128 }
 
 // A gap is the total of the percent lines less 100%, so it's negative if they fall short.
 pub type Gap = i128 where -hundred_percent <= it <= largest_total
-pub type Refusal = outside_tolerance(gap: Gap) | no_room_for_moles(gap: Gap)
+pub type Refusal = mixed_units(percent_line: Int, moles_line: Int) | outside_tolerance(gap: Gap)
 
 spec fn entered(lines: [Line], unit: Unit) -> Int {
   lines.sum(line => if line.share.unit == unit { line.share.amount.units } else { 0 })
@@ -34,72 +34,54 @@ pub fn normalize(sheet: Sheet) -> Blend {
   spec gap = entered(sheet.lines, :percent) - hundred_percent
   spec all_moles = entered(sheet.lines, :moles)
   spec is_within_tolerance = -sheet.tolerance.units <= gap <= sheet.tolerance.units
+  spec is_mixed = sheet.lines.any(line => line.share.unit == :percent)
+    and sheet.lines.any(line => line.share.unit == :moles)
 
-  // A sheet is refused exactly when it doesn't sum, and the refusal has the gap.
-  claim succeeds == if all_moles == 0 { is_within_tolerance } else { gap < 0 }
-  claim if all_moles == 0 and not is_within_tolerance {
+  // A sheet is refused exactly when it has both units or doesn't sum, and the refusal says where.
+  claim succeeds == (not is_mixed and (all_moles > 0 or is_within_tolerance))
+  claim if is_mixed {
+    fails Refusal.mixed_units(in_percent, in_moles)
+      and is_first_in(:percent, in_percent, sheet.lines)
+      and is_first_in(:moles, in_moles, sheet.lines)
+  }
+
+  claim if not is_mixed and all_moles == 0 and not is_within_tolerance {
     fails Refusal.outside_tolerance(named) and named == gap
   }
 
-  claim if all_moles > 0 and gap >= 0 { fails Refusal.no_room_for_moles(named) and named == gap }
-
-  // Each line gets the fraction that it asked for.
+  // Each line's fraction is its part of all that was entered.
   claim if succeeds {
     result.parts.size == sheet.lines.size and every i, line in sheet.lines {
       result.parts[i].component == line.component
-        and is_fraction_of(line, sheet.lines, result.parts[i].weight, result.whole)
+        and result.parts[i].weight * entered(sheet.lines, line.share.unit)
+          == line.share.amount.units * result.whole
     }
   }
 
+  if sheet.lines.find_where(line => line.share.unit == :percent) is some(percent_at)
+      and sheet.lines.find_where(line => line.share.unit == :moles) is some(moles_at) {
+    fail Refusal.mixed_units(percent_at + 1, moles_at + 1)
+  }
+
+  proof total_is_bounded(sheet, :percent)
   proof total_is_bounded(sheet, :moles)
-  percent = total(sheet.lines, :percent)
-  moles = total(sheet.lines, :moles)
-  excess = percent - hundred_percent
-  if moles == 0 {
-    if excess.abs() > sheet.tolerance.units { fail Refusal.outside_tolerance(excess) }
-    return weigh(sheet.lines, per_percent: 1, per_mole: 0)
+  excess = total(sheet.lines, :percent) - hundred_percent
+  if total(sheet.lines, :moles) == 0 and excess.abs() > sheet.tolerance.units {
+    fail Refusal.outside_tolerance(excess)
   }
 
-  if excess >= 0 { fail Refusal.no_room_for_moles(excess) }
-  weigh(sheet.lines, per_percent: moles, per_mole: -excess)
-}
-
-// Whether `weight / whole` is the line's mole fraction. With no moles on the sheet, that's its part
-// of the percent that was entered. Otherwise a percent line is that much of the blend, and the
-// lines in moles divide the rest.
-spec fn is_fraction_of(line: Line, lines: [Line], weight: Int, whole: Int) -> Bool {
-  amount = line.share.amount.units
-  percent = entered(lines, :percent)
-  moles = entered(lines, :moles)
-  if moles == 0 { return weight * percent == amount * whole }
-  match line.share.unit {
-    :percent => weight * hundred_percent == amount * whole
-    :moles => weight * moles * hundred_percent == amount * (hundred_percent - percent) * whole
-  }
-}
-
-fn weigh(lines: [Line], per_percent: i128, per_mole: i128) -> Blend {
-  spec whole = per_percent * entered(lines, :percent) + per_mole * entered(lines, :moles)
-  proved require per_percent >= 0, per_mole >= 0, 0 < whole <= largest_total * hundred_percent
-  proved require per_percent <= largest_total, per_mole <= hundred_percent
-  proved require every line in lines {
-    line.share.unit == :moles or per_percent == 1 or line.share.amount.units <= hundred_percent
-  }
-
-  claim result.whole == whole
-
-  parts = lines.map(line => {
-    scale = match line.share.unit {
-      :percent => per_percent
-      :moles => per_mole
-    }
-
-    Part { component: line.component, weight: scale * line.share.amount.units }
+  parts = sheet.lines.map(line => {
+    Part { component: line.component, weight: line.share.amount.units }
   })
 
-  prove every part in parts { part.weight >= 0 }
-  prove parts.sum(part => part.weight) == whole
   Blend { parts, whole: parts.sum(part => part.weight) }
+}
+
+// Whether the line with this number, counting from 1, is the first that's in the unit.
+spec fn is_first_in(unit: Unit, number: Int, lines: [Line]) -> Bool {
+  1 <= number <= lines.size
+    and lines[number - 1].share.unit == unit
+    and every i in 0..number - 1 { lines[i].share.unit != unit }
 }
 
 // No component is on two lines, so a sheet is no longer than the catalog.

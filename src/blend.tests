@@ -17,9 +17,18 @@ test "moles needn't add up to anything" {
   expect has_fractions([moles(:methane, 2.5), moles(:ethane, 1), moles(:argon, 0)], [5, 2, 0], 7)
 }
 
-test "lines in moles divide what the percent lines leave" {
-  lines = [moles(:methane, 3), percent(:nitrogen, 20), moles(:ethane, 1)]
-  expect has_fractions(lines, [3, 1, 1], 5)
+test "a sheet with both units is refused at the first line of each, whatever its shares" {
+  share: Amount = each(0, 20, 100, 200)
+  count: Amount = each(0, 3)
+  lines = [
+    moles(:methane, count),
+    moles(:ethane, count),
+    percent(:nitrogen, share),
+    percent(:argon, 0),
+  ]
+
+  expect normalize(sheet_of(lines)) fails :mixed_units(3, 1)
+  expect normalize(sheet_of(lines.reversed())) fails :mixed_units(1, 3)
 }
 
 test "the tolerance itself passes, and a billionth more doesn't" {
@@ -37,12 +46,6 @@ test "a sheet with no gas is 100% short, whatever its tolerance" {
   sheet.tolerance = 99.999999999
   if each(true, false) { sheet.add(moles(:methane, 0)) }
   expect normalize(sheet) fails :outside_tolerance(-100_000_000_000)
-}
-
-test "moles aren't dropped when the percent lines fill the sheet" {
-  expect normalize(sheet_of([percent(:methane, 100), moles(:ethane, 1)])) fails :no_room_for_moles(
-    0
-  )
 }
 
 test "the largest amounts don't overflow" {

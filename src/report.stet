@@ -40,27 +40,10 @@ pub fn total_text(sheet: Sheet) -> Text {
 }
 
 pub fn blend_text(sheet: Sheet, mixture: Blend) -> Text {
-  require leaves_room(sheet)
   claim result.ends_with("\n\n{fractions_text(mixture)}\n\n{figures_text(Properties.of(mixture))}")
 
   figures = figures_text(Properties.of(mixture))
-  "{basis_text(sheet)}\n\n{fractions_text(mixture)}\n\n{figures}"
-}
-
-fn leaves_room(sheet: Sheet) -> Bool {
-  total(sheet.lines, :moles) == 0 or total(sheet.lines, :percent) < hundred_percent
-}
-
-// Says how the shares became fractions.
-fn basis_text(sheet: Sheet) -> Text {
-  require leaves_room(sheet)
-
-  percent = total(sheet.lines, :percent)
-  if percent == 0 or total(sheet.lines, :moles) == 0 {
-    return "Normalized from {total_text(sheet)}."
-  }
-
-  "The lines in moles divide the {percent_text(hundred_percent - percent)} that the others leave."
+  "Normalized from {total_text(sheet)}.\n\n{fractions_text(mixture)}\n\n{figures}"
 }
 
 fn fractions_text(mixture: Blend) -> Text {
@@ -120,8 +103,8 @@ pub fn refusal_text(sheet: Sheet, refusal: Refusal) -> Text {
         + in_percent(sheet.tolerance.units)
   }
 
-  claim if refusal is :no_room_for_moles(gap) {
-    result.starts_with("the percent lines add up to " + total_and_gap(gap) + ",")
+  claim if refusal is :mixed_units(percent_line, moles_line) {
+    result.starts_with("line {percent_line} is in percent and line {moles_line} is in moles;")
   }
 
   match refusal {
@@ -129,8 +112,9 @@ pub fn refusal_text(sheet: Sheet, refusal: Refusal) -> Text {
       "the shares add up to {gap_text(gap)}, and the tolerance is "
         + percent_text(sheet.tolerance.units)
     }
-    :no_room_for_moles(gap) => {
-      "the percent lines add up to {gap_text(gap)}, which leaves nothing for the lines in moles"
+    :mixed_units(percent_line, moles_line) => {
+      "line {percent_line} is in percent and line {moles_line} is in moles; "
+        + "give every line the same unit"
     }
   }
 }

@@ -31,9 +31,9 @@ test "a blend has rounded and exact fractions, and its three figures" {
     """
 }
 
-test "a mixed sheet says what its moles were given" {
+test "a mixed sheet is told which lines differ" {
   expect finished([moles(:methane, 2), percent(:argon, 1.5)])
-    .starts_with("The lines in moles divide the 98.5% that the others leave.\n")
+    == "line 2 is in percent and line 1 is in moles; give every line the same unit"
 }
 
 test "a refusal names the gap" {
@@ -41,6 +41,4 @@ test "a refusal names the gap" {
     == "the shares add up to 97.5% (2.5% short of 100%), and the tolerance is 0.01%"
   expect finished([percent(:methane, 100.010000001)])
     == "the shares add up to 100.010000001% (0.010000001% over 100%), and the tolerance is 0.01%"
-  expect finished([percent(:methane, 100), moles(:argon, 1)])
-    == "the percent lines add up to 100%, which leaves nothing for the lines in moles"
 }

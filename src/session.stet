@@ -80,7 +80,7 @@ pub fn Session.enter(edit self, typed: Str) {
       and sheet == old @sheet
   }
 
-  // "finish" prints the blend, or else the gap and no figures.
+  // "finish" prints the blend, or else the reason and no figures.
   claim if typed.trim().to_int() is none and commands.parse(typed) returns :finish {
     if blend.normalize(old @sheet) returns mixture {
       Console.print.calls.size == 1

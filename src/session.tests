@@ -97,7 +97,7 @@ fn Model.run(edit self, step: Step, edit files: Map<File, Page>) -> Bool {
     :tolerance(quarters) => @page.tolerance = Tolerance.units(quarters * 25_000_000_000)
     :finish => {
       halves = @page.lines.count(line => line.share.unit == :percent)
-      if halves < @page.lines.size { return halves < 2 }
+      if halves < @page.lines.size { return halves == 0 }
       return (halves - 2).abs() * 50_000_000_000 <= @page.tolerance.units
     }
     :mistake => return false

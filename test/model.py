@@ -45,24 +45,24 @@ def check(lines, tolerance):
     moles = sum(amount for _, amount, unit in lines if unit == "mol")
     gap = percent - 100 * BILLION
 
-    if gap >= 0 if moles else abs(gap) > tolerance:
+    units = [unit for _, _, unit in lines]
+    if "%" in units and "mol" in units:
+        assert result.returncode == 1 and "Wobbe" not in result.stdout, result
+        where = f"line {units.index('%') + 1} is in percent and line {units.index('mol') + 1} is in moles"
+        assert result.stderr.startswith(f"error: {where};"), result
+        return False
+
+    if not moles and abs(gap) > tolerance:
         assert result.returncode == 1 and "Wobbe" not in result.stdout, result
         if gap != 0:
             size, side = re.search(r"\((\S+)% (short of|over) 100%\)", result.stderr).groups()
             assert Fraction(size) * BILLION == (gap if side == "over" else -gap), result
         return False
 
-    def fraction(amount, unit):
-        if not moles:
-            return Fraction(amount, percent)
-        if unit == "%":
-            return Fraction(amount, 100 * BILLION)
-        return Fraction(amount, moles) * Fraction(-gap, 100 * BILLION)
-
     assert result.returncode == 0, result
     _, table, figures = result.stdout.split("\n\n")
     printed = [(name, Fraction(near), Fraction(exact)) for name, near, exact in rows(table)[1:]]
-    expected = [(name, fraction(amount, unit)) for name, amount, unit in lines]
+    expected = [(name, Fraction(amount, percent + moles)) for name, amount, _ in lines]
     assert printed == [(name, rounded(x, 6), x) for name, x in expected], result
     assert sum(exact for _, _, exact in printed) == 1, result
 
@@ -92,7 +92,8 @@ assert 100 < accepted < 250, accepted
 
 # The largest sheets: every component, at the largest amounts.
 first, *others = CATALOG
-assert check([(first, 1, "%")] + [(n, LARGEST - i, "mol") for i, n in enumerate(others)], 0)
+assert check([(name, LARGEST - i, "mol") for i, name in enumerate(CATALOG)], 0)
+assert not check([(first, 1, "%")] + [(n, LARGEST - i, "mol") for i, n in enumerate(others)], 0)
 assert not check([(name, LARGEST, "%") for name in CATALOG], 0)
 
 # A long session, and a very long line.
