@@ -1,12 +1,15 @@
 #!/usr/bin/env python3
-"""Types at the built program on a real terminal, while another program shows and logs its answers."""
+"""Types at the built program on a real terminal, while tee shows and logs its answers."""
 import os
 import pty
 import re
 import select
 import subprocess
+import termios
 
 TEE = '"$PROGRAM" | tee log.txt'
+BOTH_STREAMS = '"$PROGRAM" 2>&1 | tee log.txt'
+SLOW_TEE = TEE + """ | while IFS= read -r line; do sleep 0.15; printf '%s\\n' "$line"; done"""
 LINES = ["c1 90%", "c2 10%", "finish", "show", "save! a"]
 
 
@@ -39,7 +42,8 @@ class Console:
         if self.pid == 0:
             os.execve("/bin/sh", ["sh", "-c", command], {**os.environ, "TERM": "xterm"})
         self.printed = b""
-        self.press("", "blend>")
+        while b"Tab completes names." not in self.printed:
+            assert self.read(), self.rows()
 
     def read(self):
         """Returns whether the terminal is still open."""
@@ -51,24 +55,37 @@ class Console:
         self.printed += piece
         return piece != b""
 
-    def press(self, keys, expected):
-        start = len(self.printed)
+    def send(self, keys):
+        # A terminal only marks a paste while it's asked to, and an unmarked one wouldn't stop.
+        while not self.marks_pastes():
+            assert self.read(), self.rows()
         os.write(self.terminal, keys.encode())
+
+    def press(self, keys, expected):
+        self.send(keys)
+        start = len(self.printed)
         while expected.encode() not in self.printed[start:]:
             assert self.read(), (keys, expected, self.rows())
+
+    def marks_pastes(self):
+        return self.printed.rfind(b"\x1b[?2004h") > self.printed.rfind(b"\x1b[?2004l")
 
     def rows(self):
         return screen(self.printed.decode(errors="replace"))
 
     def quit(self):
-        """Returns the log."""
-        os.write(self.terminal, b"quit\r")
+        """Returns the log, less its greeting if that went there too."""
+        self.send("quit\r")
         while self.read():
             pass
+        _, output_modes, _, local_modes, *_ = termios.tcgetattr(self.terminal)
+        usual = termios.ICANON | termios.ECHO | termios.ISIG
+        assert output_modes & termios.OPOST and local_modes & usual == usual
+        assert not self.marks_pastes()
         os.close(self.terminal)
         assert os.waitpid(self.pid, 0)[1] == 0
         with open("log.txt", newline="") as file:
-            return file.read()
+            return re.sub("^Type a line.*\n", "", file.read())
 
 
 def answers(lines):
@@ -82,8 +99,32 @@ def check_margin(command):
         console.press(line + "\r", answers(LINES[: index + 1]).splitlines()[-1])
     assert console.quit() == answers(LINES), command
     rows = iter(console.rows())
+    assert next(rows).startswith("Type a line"), console.rows()
     assert all(line in rows for line in answers(LINES).splitlines()), "\n".join(console.rows())
 
 
 for _ in range(5):
     check_margin(TEE)
+
+# The margin doesn't depend on how soon the answers are shown.
+check_margin(SLOW_TEE)
+check_margin(BOTH_STREAMS)
+
+for command in [TEE, BOTH_STREAMS]:
+    # No one key ends the console or its log, whether it starts a line or comes later in one. Ctrl-Z
+    # only suspends them.
+    for key in [chr(code) for code in [*range(32), 127] if code != 26]:
+        console = Console(command)
+        console.press("c1 5%\r", "(total 5%)")
+        # After Ctrl-R, one Ctrl-C only ends the search.
+        console.press(f"{key}\x03x{key}\x03\x03show\r", "total 5%, tolerance")
+        console.press("save! left\r", "saved left")
+        assert console.quit().endswith("saved left\n"), (command, key)
+        assert answers(["open left"]).startswith("1  methane  5%\n"), (command, key)
+
+    # A paste stops at its first refusal.
+    console = Console(command)
+    console.press("c1 5%\r", "(total 5%)")
+    console.press("\x1b[200~xenon 1%\rc2 1%\x1b[201~\r", "the rest of the paste was left out")
+    console.press("save! left\r", "saved left")
+    assert "line 2" not in console.quit()
