@@ -11,6 +11,7 @@ import terminal
 import extra/prompt
 import ./commands
 import ./completion
+import ./keyboard { Keyboard }
 import ./session { Session }
 import ./storage
 
@@ -30,12 +31,15 @@ data Options {}
 
 Options is cli.Cli
 
-fn read_edited_lines(edit session: Session) {
+fn read_edited_lines(edit session: Session, keyboard: Keyboard?) {
   var input = prompt.Input.new("blend> ", [])
   while not session.has_quit {
-    answer = terminal.prompt(screen => with screen_io.ScreenIo = screen {
-      input.read(complete: completion.complete)
-    })
+    if keyboard is some(keys) { keys.wait_for_key() }
+
+    // The editor draws on the terminal even if both streams go to a log.
+    answer = terminal.take_over_output(() => terminal.prompt(screen => {
+      with screen_io.ScreenIo = screen { input.read(complete: completion.complete) }
+    }))
 
     match answer {
       :text(typed) => session.enter_lines(typed)
@@ -77,8 +81,12 @@ fn text_or_quit(line: List<u8>?) -> Text {
 }
 
 fn converse(edit session: Session) -> u8 {
+  keyboard = Keyboard.if_output_is_relayed()
   io.print_error("Type a line such as \"methane 90%\", or \"help\". Tab completes names.")
-  read_edited_lines(edit session) catch terminal.NoTerminal {} { read_plain_lines(edit session) }
+  read_edited_lines(edit session, keyboard) catch terminal.NoTerminal {} {
+    read_plain_lines(edit session)
+  }
+
   0  // A person has seen each refusal, so the exit code needn't tell of it.
 }
 
