@@ -115,6 +115,12 @@ pub fn Session.enter(edit self, typed: Str) {
 // Enters a line of a script or of a paste. Only an answer can follow a list of candidates there,
 // since any other line was written as if the waiting one had been accepted.
 pub fn Session.enter_scripted(edit self, typed: Str) {
+  // Any error is a refusal of this line, which then changes nothing.
+  claim @has_refused == (io.print_error called)
+  claim if @has_refused {
+    @sheet == old @sheet and @saved == old @saved and @has_quit == old @has_quit
+  }
+
   if @is_left_unanswered(typed) { @drop_question() } else { @enter(typed) }
 }
 
