@@ -9,7 +9,8 @@
 
 ## Rules that must always hold
 1. The mole fractions are exact ratios, in the proportions that I entered, and add up to exactly one.
-2. If my shares miss 100% by more than the sheet's tolerance, I get the gap and no figures.
+2. If my shares are all in percent and miss 100% by more than the sheet's tolerance, I get the gap
+   and no figures.
 3. No component is on two lines of my sheet.
 4. The printed Wobbe index is the printed heating value over the square root of the printed
    relative density.
