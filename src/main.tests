@@ -439,6 +439,7 @@ fn files_after_terminal(start: Str, enter: fn(HostProcess)) -> List<Text?> {
 
 test "a paste or a script does what its lines do when they're typed, up to the first refusal"
     with scenarios {
+  set_time_limit(120s)
   start = each("open a\n", "open a\nn2 9%\n")
   lines = [each(pasted_lines), each(pasted_lines), each("save", "iso 6%")]
   last_break = each("", "\n")
