@@ -1,9 +1,6 @@
 # Notes
 
 ## Open questions about the spec
-- **Can a paste be stopped on a terminal that doesn't mark it?** Without bracketed paste, as with
-  `TERM=dumb`, a paste arrives as typing. Typed lines go on after a refusal, so there every line
-  runs, and rule 8 can't be kept. Pipe the lines in on such a terminal.
 - **Where does the catalog come from?** Its figures are meant to be those of ISO 6976:2016, but
   were entered without a copy of the standard. Compare them with one before billing by them.
 
@@ -19,8 +16,12 @@
    insist.
 7. A line that's refused leaves my sheet as it was.
 8. After a line of my script or paste is refused, no later line of it changes a sheet or a file, or
-   prints figures.
+   prints figures. A paste that the terminal doesn't mark counts as typing.
 9. I never get figures for a sheet that has lines in both percent and moles.
+10. After a mix, my sheet totals exactly 100%, and each share is within a billionth of a percent of the
+    exact mixture's.
+11. After a mix to a target, `finish` prints the target or a figure past it, and no smaller step would
+    have.
 
 ## Other rules
 - A new sheet's tolerance is 0.01%. It can be from 0 to below 100%, and a gap equal to it passes.
@@ -28,7 +29,8 @@
   One that doesn't fit is refused, never rounded.
 - `finish` refuses both units even if a share is zero. It names the first line in each, before any
   complaint about the sum. A sheet in moles needn't add up to anything, unless it has no gas at all.
-- A line that ends with two numbers is refused, since "co 2 500 mol" could be CO or CO2.
+- A line that ends with two numbers is refused, since "co 2 500 mol" could be CO or CO2. The exception
+  is `mix sheet well 7 30%`, where only the last number is the share.
 - The heating value is the gross value by volume, for an ideal gas that's burned and metered at 15 °C
   and 101.325 kPa. There's no correction for compressibility, which would add about 0.2%.
 - The Wobbe index is worked out from the two printed figures, and rounded to its last printed digit.
@@ -53,3 +55,22 @@
   left out" if any of its lines weren't run. A paste of one line counts as typed.
 - On a terminal that can't edit lines (`TERM=dumb`), Ctrl-C ends the console with no warning.
 - History lasts for one sitting.
+
+## Mixing
+- Both gases are normalized first, so `finish` has to accept each by its own tolerance. A mistake in
+  the line is named first, then one in the current sheet, and only then is the other gas looked up.
+- The result is in percent, and keeps the sheet's name and tolerance. Its lines keep their order, new
+  components follow in theirs, and lines of zero are kept from both.
+- Shares are rounded down to nine decimals. Then the lines that lost most gain a billionth each, the
+  earlier first in a tie, until the total is 100%.
+- A saved sheet is read from its file at each mix. That doesn't count as opening or seeing it, so it
+  doesn't let `save` replace it.
+- A target is tried in steps of 0.001%, on the figure that `finish` would print for the rounded sheet.
+  "Past" is the far side from the figure at 0%. A target with more decimals than that figure isn't
+  rounded. If no step reaches it, the error has the nearest figure and the first step that gives it.
+- A search takes a few seconds at most, on any sheets.
+- A `mix` that ends with a unit is by share, so `mix sheet a to wobbe 5%` looks for a sheet named
+  "a to wobbe". A share that's negative or has too many decimals is refused as in a new line.
+- `unmix` brings back the lines from before the last mix, once, and leaves the tolerance alone. Adding,
+  editing or removing a line ends that, even by an edit that changes nothing, and so do `new` and
+  `open`. Saving, setting the tolerance and anything that's refused don't.
