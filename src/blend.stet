@@ -16,6 +16,15 @@ pub type Blend { pub readonly parts: List<Part>, pub readonly whole: i128 }
   claim @whole > 0 and @parts.sum(part => part.weight) == @whole
   claim every part in @parts { part.weight >= 0 }
 
+pub fn Blend.pure(component: Component) -> Blend {
+  Blend { parts: [Part { component, weight: 1 }], whole: 1 }
+}
+
+// This is zero if the blend doesn't have the component.
+pub fn Blend.weight_of(self, component: Component) -> i128 {
+  @parts.sum(part => if part.component == component { part.weight } else { 0 })
+}
+
 // A gap is the total of the percent lines less 100%, so it's negative if they fall short.
 pub type Gap = i128 where -hundred_percent <= it <= largest_total
 pub type Refusal = mixed_units(percent_line: Int, moles_line: Int) | outside_tolerance(gap: Gap)
