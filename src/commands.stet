@@ -1,5 +1,6 @@
 // Reads a line typed at the console as a command.
 import unicode
+import ./mixing { Percent }
 import ./sheet { Amount, Number, Share, Tolerance, Unit }
 import ./storage
 
@@ -7,6 +8,7 @@ pub table Verb | word: Str   | arguments: Str      | summary: Str {
   add          | "add"       | "NAME SHARE"        | "add a line; the word \"add\" can be left out"
   change       | "edit"      | "LINE [NAME] SHARE" | "change a line's share, or its component too"
   remove       | "remove"    | "LINE"              | "remove a line"
+  mix          | "mix"       | "GAS PERCENT"       | "mix in another gas, as that share of the result"
   tolerance    | "tolerance" | "PERCENT"           | "set how far from 100% the shares may add up"
   show         | "show"      | ""                  | "list the sheet's lines"
   finish       | "finish"    | ""                  | "print the mole fractions and the gas's properties"
@@ -25,6 +27,7 @@ pub type Command =
   | add(name: Text, share: Share)
   | change(number: Int, name: Text?, share: Share)
   | remove(number: Int)
+  | mix(name: Text, share: Percent)
   | tolerance(Tolerance)
   | show
   | finish
@@ -42,6 +45,7 @@ pub type SyntaxError =
   | no_unit
   | bad_amount(Text)
   | two_numbers(Text)
+  | bad_mix_share
   | bad_tolerance
   | bad_sheet_name
 
@@ -56,6 +60,7 @@ pub fn SyntaxError.message(self) -> Text {
     :two_numbers(typed) => {
       "\"{typed}\" is two numbers: leave spaces out of an amount or a formula, as in \"co2 2500 mol\""
     }
+    :bad_mix_share => "a mix takes a share from 0% to 100%"
     :bad_tolerance => "a tolerance is at least 0% and below 100%, with up to 9 decimals"
     :bad_sheet_name => "a sheet's name can't have a slash, since it's kept in this folder"
   }
@@ -146,6 +151,7 @@ fn parse_line(line: Str) -> Command {
       :change(number, name, share)
     }
     :remove => :remove(rest.to_int() else fail SyntaxError.usage(verb))
+    :mix => parse_mix(rest)
     :tolerance => :tolerance(parse_tolerance(rest))
     :show => :show
     :finish => :finish
@@ -187,6 +193,21 @@ fn parse_bare_line(line: Str) -> Command {
 
   (some(name), share) = parse_entry(line) else fail SyntaxError.not_understood
   :add(name, share)
+}
+
+fn parse_mix(text: Str) -> Command {
+  (some(name), share) = parse_entry(text) catch mistake {
+    fail match mistake {
+      :no_unit => SyntaxError.usage(:mix)
+      // This one is too large even to be read as an amount.
+      :bad_amount(digits) if digits.to_float() is some(size) and size >= 100.0 =>
+        SyntaxError.bad_mix_share
+      else => mistake
+    }
+  } else fail SyntaxError.usage(:mix)
+
+  if share.unit != :percent { fail SyntaxError.bad_mix_share }
+  :mix(name, Percent.of(share.amount) else fail SyntaxError.bad_mix_share)
 }
 
 // Reads "[NAME] SHARE" from its end, since a name may have spaces and digits.

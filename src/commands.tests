@@ -29,6 +29,22 @@ test "an edit may name a component" {
   expect parse("edit 2 n2 5%") == :change(2, "n2", share)
 }
 
+test "a mix takes a percentage, spelled in any of the usual ways" {
+  expect parse(each("mix h2 20%", "MIX h2 20 mol%", "mix  h2 20 mol %", "mix h2 2e1 Percent"))
+    == :mix("h2", 20)
+  expect parse("mix carbon di 0%") == :mix("carbon di", 0)
+  expect parse("mix h2 100%") == :mix("h2", 100)
+  expect parse(
+    "mix h2 {each("20 mol", "0 moles", "100.000000001%", "100.0000000001%", "99999999999%")}"
+  ) fails :bad_mix_share
+}
+
+test "other forms of mix are refused" {
+  expect parse(each("mix", "mix h2", "mix 20%", "mix h2 20", "mix 20% h2")) fails :usage(:mix)
+  expect parse("mix h2 {each("-1", "0.0000000001", "nan")}%") fails :bad_amount(_)
+  expect parse("mix co 2 5%") fails :two_numbers(_)
+}
+
 test "the other commands" {
   expect parse(" ") == :blank
   expect parse("remove 3") == :remove(3)

@@ -27,7 +27,7 @@ pub fn complete(before: Str) -> Completions {
 fn name_in(line: Str) -> Str? {
   (first, some(rest)) = line.cut(' ') else return line
   match Verb.named(first) else return line {
-    :add | :catalog => rest.trim_start()
+    :add | :mix | :catalog => rest.trim_start()
     :change => (try rest.trim_start().cut(' ').1).trim_start()
     else => none
   }

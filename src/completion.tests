@@ -6,6 +6,7 @@ fn completed(before: Str) -> List<Text> {
 
 test "a line starts with a command or a component" {
   expect completed("fin") == ["finish"]
+  expect completed("mi") == ["mix"]
   expect completed(" to") == [" tolerance", " toluene"]
   expect completed("Carbon d") == ["carbon dioxide"]
 }
@@ -18,6 +19,7 @@ test "a formula or a loose match completes to a name" {
 test "names are completed after the commands that take one" {
   expect completed("add  isob") == ["add  isobutane"]
   expect completed("edit 2 he") == ["edit 2 helium"]
+  expect completed("Mix nit") == ["Mix nitrogen"]
   expect completed("catalog arg") == ["catalog argon"]
   expect completed(each("edit 2", "save meth", "methane 90%")) == []
 }

@@ -138,6 +138,7 @@ table Mistake | typed: Str      | message: Str {
   not_in_list | "catalog xenon" | "no component matches \"xenon\"; \"catalog\" lists them all"
   tolerance   | "tolerance 100" | "a tolerance is at least 0% and below 100%, with up to 9 decimals"
   usage       | "remove one"    | "expected \"remove LINE\""
+  mix_share   | "mix h2 1 mol"  | "a mix takes a share from 0% to 100%"
   no_sheet    | "open a"        | "there's no sheet named \"a\"; \"sheets\" lists them"
   outside     | "save ../a"     | "a sheet's name can't have a slash, since it's kept in this folder"
 }
@@ -602,5 +603,77 @@ test "a saved sheet that has both units is put right line by line" with scenario
       (ideal gas, burned and metered at 15 °C and 101.325 kPa)
 
       """
+  })
+}
+
+test "a gas is mixed in by share, and the mixture can be mixed again" with scenarios {
+  with_console(() => {
+    result = piped(["c1 90%", "c2 7.5%", "n2 2.5%", "mix h2 20%", "finish", "MIX nitrogen 10 mol%"])
+    expect result.exit_code == 0 and result.stdout == """
+      line 1: methane 90% (total 90%)
+      line 2: ethane 7.5% (total 97.5%)
+      line 3: nitrogen 2.5% (total 100%)
+      mixed in 20% hydrogen
+      1  methane   72%
+      2  ethane     6%
+      3  nitrogen   2%
+      4  hydrogen  20%
+      total 100%, tolerance 0.01%
+      Normalized from 100%.
+
+      Component  Mole fraction  Exactly
+      methane         0.720000  18/25
+      ethane          0.060000  3/50
+      nitrogen        0.020000  1/50
+      hydrogen        0.200000  1/5
+
+      Gross heating value  33.531 MJ/m³
+      Relative density     0.49432
+      Wobbe index          47.692 MJ/m³
+      (ideal gas, burned and metered at 15 °C and 101.325 kPa)
+      mixed in 10% nitrogen
+      1  methane   64.8%
+      2  ethane     5.4%
+      3  nitrogen  11.8%
+      4  hydrogen    18%
+      total 100%, tolerance 0.01%
+
+      """
+  })
+}
+
+test "a gas to mix in is asked about, and the sheet keeps its name and tolerance" with scenarios {
+  with_console(() => {
+    expect piped(["c1 99%", "tolerance 1", "save a", "mix butane 10%", "2", "save"]).stdout
+      .ends_with("""
+        Type a number, or an empty line for none.
+        mixed in 10% isobutane
+        1  methane    90%
+        2  isobutane  10%
+        total 100%, tolerance 1%
+        saved a
+
+        """)
+  })
+}
+
+test "a sheet that finish refuses isn't mixed, whatever the gas" with scenarios {
+  gas = each("butane", "h2", "xenon")
+  with_console(() => {
+    expect piped(["c1 90%", "mix {gas} 10%", "2", "finish"]) == CommandResult {
+      exit_code: 1,
+      stdout: "line 1: methane 90% (total 90%)\n",
+      stderr: "error: the shares add up to 90% (10% short of 100%), and the tolerance is 0.01%\n"
+        + stopped_at(2),
+    }
+
+    expect piped(["c1 100%", "n2 0 mol", "mix {gas} 10%"])
+      == piped(["c1 100%", "n2 0 mol", "finish"])
+  })
+}
+
+test "a mix is an unsaved change" with scenarios {
+  with_console(() => {
+    expect typed(["c1 100%", "save a", "mix h2 5%", "new"]).stderr.contains("unsaved changes")
   })
 }

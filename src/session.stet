@@ -1,10 +1,11 @@
 // One sitting at the console: it runs each typed line against the sheet, and prints the answer.
 import io
 import printf
-import ./blend
+import ./blend { Blend }
 import ./catalog { Component }
 import ./commands { Command, SyntaxError }
 import ./lookup
+import ./mixing { Percent }
 import ./report
 import ./sheet { EditError, Line, Share, Sheet }
 import ./storage
@@ -22,8 +23,11 @@ pub type Session {
 // Where a line goes once its component is known.
 type Place = end | line(number: Int)
 
+// What to do with a component once it's known.
+type Purpose = put(Place, Share) | mix(Percent)
+
 // A line that's waiting for the user to choose its component.
-type Question { place: Place, name: Text, share: Share, candidates: List<Component> }
+type Question { purpose: Purpose, name: Text, candidates: List<Component> }
 
 type Refused { message: Text }
 
@@ -187,7 +191,7 @@ fn Session.choose(edit self, number: Int) {
   }
 
   @question = none
-  @put(question.place, Line { component: question.candidates[number - 1], share: question.share })
+  @apply(question.purpose, question.candidates[number - 1])
 }
 
 fn Session.run(edit self, command: Command) {
@@ -203,11 +207,11 @@ fn Session.run(edit self, command: Command) {
 
   match command {
     :blank => {}
-    :add(name, share) => @put_named(:end, name, share)
+    :add(name, share) => @apply_named(:put(:end, share), name)
     :change(number, name, share) => {
       current = @sheet.line(number).component
       if name is some(typed) {
-        @put_named(:line(number), typed, share)
+        @apply_named(:put(:line(number), share), typed)
       } else {
         @put(:line(number), Line { component: current, share })
       }
@@ -215,6 +219,10 @@ fn Session.run(edit self, command: Command) {
     :remove(number) => {
       removed = @sheet.remove(number)
       @print_with_total("removed {report.line_text(number, removed)}")
+    }
+    :mix(name, share) => {
+      _ = blend.normalize(@sheet)  // A sheet that can't be mixed is refused before any question.
+      @apply_named(:mix(share), name)
     }
     :tolerance(tolerance) => {
       @sheet.tolerance = tolerance
@@ -241,18 +249,25 @@ fn Session.run(edit self, command: Command) {
   }
 }
 
-fn Session.put_named(edit self, place: Place, name: Str, share: Share) {
+fn Session.apply_named(edit self, purpose: Purpose, name: Str) {
   claim if succeeds {
-    is_put_or_asked(old @sheet, self, place, name, share, lookup.find(name))
+    is_applied_or_asked(old @sheet, self, purpose, name, lookup.find(name))
   }
 
   match lookup.find(name) {
-    :sure(component) => @put(place, Line { component, share })
+    :sure(component) => @apply(purpose, component)
     :candidates(candidates) => {
       Console.print(report.candidates_text(name, candidates))
-      @question = Question { place, name, share, candidates }
+      @question = Question { purpose, name, candidates }
     }
     :unknown => fail no_match(name)
+  }
+}
+
+fn Session.apply(edit self, purpose: Purpose, component: Component) {
+  match purpose {
+    :put(place, share) => @put(place, Line { component, share })
+    :mix(share) => @mix(Blend.pure(component), component.title, share)
   }
 }
 
@@ -273,6 +288,12 @@ fn Session.put(edit self, place: Place, line: Line) {
   }
 
   @print_with_total(report.line_text(number, line))
+}
+
+fn Session.mix(edit self, added: Blend, title: Str, share: Percent) {
+  @sheet = mixing.mix(blend.normalize(@sheet), added, share, @sheet.tolerance)
+  Console.print("mixed in {report.percent_text(share.units)} {title}")
+  Console.print(report.sheet_text(@sheet))
 }
 
 fn Session.save(edit self, given: storage.Name?, overwrites: Bool) {
@@ -327,14 +348,15 @@ fn edit_error_text(mistake: EditError) -> Text {
 // depends on the file, so it has claims of its own.
 spec fn is_change_by(command: Command, was: Sheet, now: Session) -> Bool {
   match command {
-    :add(name, share) => is_put_or_asked(was, now, :end, name, share, lookup.find(name))
+    :add(name, share) => is_applied_or_asked(was, now, :put(:end, share), name, lookup.find(name))
     :change(number, some(name), share) =>
-      is_put_or_asked(was, now, :line(number), name, share, lookup.find(name))
+      is_applied_or_asked(was, now, :put(:line(number), share), name, lookup.find(name))
     :change(number, none, share) => 1 <= number <= was.lines.size
       and is_put(was, now.sheet, :line(number), was.lines[number - 1].component, share)
     :remove(number) => 1 <= number <= was.lines.size
       and now.sheet.lines == was.lines.without(number - 1)
       and now.sheet.tolerance == was.tolerance
+    :mix(name, share) => is_applied_or_asked(was, now, :mix(share), name, lookup.find(name))
     :tolerance(tolerance) => now.sheet.tolerance == tolerance and now.sheet.lines == was.lines
     :new => now.sheet.lines.is_empty() and now.sheet.tolerance == 0.01
     :open(_) => true
@@ -347,7 +369,14 @@ spec fn is_change_by(command: Command, was: Sheet, now: Session) -> Bool {
 spec fn is_choice(number: Int, question: Question?, was: Sheet, now: Sheet) -> Bool {
   question is some(asked)
     and 1 <= number <= asked.candidates.size
-    and is_put(was, now, asked.place, asked.candidates[number - 1], asked.share)
+    and is_applied(was, now, asked.purpose, asked.candidates[number - 1])
+}
+
+spec fn is_applied(was: Sheet, now: Sheet, purpose: Purpose, component: Component) -> Bool {
+  match purpose {
+    :put(place, share) => is_put(was, now, place, component, share)
+    :mix(_) => now.tolerance == was.tolerance
+  }
 }
 
 // Whether `now` is `was` with this line in its place, and no other change.
@@ -360,19 +389,18 @@ spec fn is_put(was: Sheet, now: Sheet, place: Place, component: Component, share
   }
 }
 
-// Whether a line was put in its place if its name was sure, and otherwise asked about.
-spec fn is_put_or_asked(
+// Whether a component was used as the line asked if its name was sure, and otherwise asked about.
+spec fn is_applied_or_asked(
   was: Sheet,
   now: Session,
-  place: Place,
+  purpose: Purpose,
   name: Text,
-  share: Share,
   found: lookup.Match,
 ) -> Bool {
   match found {
-    :sure(component) => is_put(was, now.sheet, place, component, share)
+    :sure(component) => is_applied(was, now.sheet, purpose, component)
     :candidates(candidates) => now.sheet == was
-      and now.question == Question { place, name, share, candidates }
+      and now.question == Question { purpose, name, candidates }
     :unknown => false
   }
 }
