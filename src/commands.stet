@@ -22,12 +22,14 @@ pub table Verb | word: Str   | arguments: Str      | summary: Str {
   quit         | "quit"      | ""                  | "leave the console"
 }
 
+pub type Gas = component(name: Text) | sheet(name: storage.Name)
+
 pub type Command =
   | blank
   | add(name: Text, share: Share)
   | change(number: Int, name: Text?, share: Share)
   | remove(number: Int)
-  | mix(name: Text, share: Percent)
+  | mix(gas: Gas, share: Percent)
   | tolerance(Tolerance)
   | show
   | finish
@@ -177,6 +179,7 @@ pub fn help_text() -> Text {
   for verb in Verb.all { rows.push([verb.usage(), verb.summary]) }
   unicode.format_table(rows, [])
     + "A NAME may be partial, as in \"isob\" or \"co2\". A SHARE is like \"90%\" or \"2.5 mol\"."
+    + "\nA GAS is a NAME, or \"sheet SHEET\" for a saved sheet."
 }
 
 pub fn Verb.named(word: Str) -> Verb? {
@@ -196,18 +199,27 @@ fn parse_bare_line(line: Str) -> Command {
 }
 
 fn parse_mix(text: Str) -> Command {
-  (some(name), share) = parse_entry(text) catch mistake {
-    fail match mistake {
-      :no_unit => SyntaxError.usage(:mix)
-      // This one is too large even to be read as an amount.
-      :bad_amount(digits) if digits.to_float() is some(size) and size >= 100.0 =>
-        SyntaxError.bad_mix_share
-      else => mistake
-    }
-  } else fail SyntaxError.usage(:mix)
-
+  (some(name), share, digits) =
+    split_entry(text) catch mistake { fail mix_mistake(mistake) } else fail SyntaxError.usage(:mix)
+  gas = parse_gas(name)
+  if gas is :component(_) { refuse_two_numbers(name, digits) }
   if share.unit != :percent { fail SyntaxError.bad_mix_share }
-  :mix(name, Percent.of(share.amount) else fail SyntaxError.bad_mix_share)
+  :mix(gas, Percent.of(share.amount) else fail SyntaxError.bad_mix_share)
+}
+
+// Rewords a mistake in a share for "mix". One that's far over 100% can't even be read as an amount.
+fn mix_mistake(mistake: SyntaxError) -> SyntaxError {
+  match mistake {
+    :no_unit => :usage(:mix)
+    :bad_amount(digits) if digits.to_float() is some(size) and size >= 100.0 => :bad_mix_share
+    else => mistake
+  }
+}
+
+fn parse_gas(text: Str) -> Gas {
+  (first, rest) = text.cut(' ')
+  if not first.equals_no_case_ascii("sheet") { return :component(text) }
+  :sheet(parse_sheet_name(rest else fail SyntaxError.usage(:mix)))
 }
 
 // Reads "[NAME] SHARE" from its end, since a name may have spaces and digits.
@@ -220,6 +232,19 @@ fn parse_entry(text: Str) -> (Text?, Share) {
     }
   }
 
+  (name, share, digits) = split_entry(text)
+  if name is some(words) { refuse_two_numbers(words, digits) }
+  (name, share)
+}
+
+// Spaces in a component's name are ignored, so "co 2 500 mol" would otherwise be carbon dioxide.
+fn refuse_two_numbers(name: Str, digits: Str) {
+  last_word = name.cut_last(' ').1 else name
+  if Number.read(last_word) is not none { fail SyntaxError.two_numbers("{last_word} {digits}") }
+}
+
+// Returns the name, which may end in a number, then the share, and then its amount as it was typed.
+fn split_entry(text: Str) -> (Text?, Share, Text) {
   (spelling, unit) = unit_spellings.first_where(((ending, _)) => {
     text.lower_ascii().ends_with(ending)
   }) else fail SyntaxError.no_unit
@@ -230,12 +255,8 @@ fn parse_entry(text: Str) -> (Text?, Share) {
   (before, after) = text[..text.size - spelling.size].trim_end().cut_last(' ')
   digits = after else before
   amount = parse_amount(digits) else fail SyntaxError.bad_amount(digits)
-  if after is none { return (none, Share { amount, unit }) }
-
-  // Spaces in a name are ignored, so "co 2 500 mol" would otherwise be carbon dioxide.
-  last_word = before.cut_last(' ').1 else before
-  if Number.read(last_word) is not none { fail SyntaxError.two_numbers("{last_word} {digits}") }
-  (before, Share { amount, unit })
+  if after is none { return (none, Share { amount, unit }, digits) }
+  (before, Share { amount, unit }, digits)
 }
 
 // Whether the text is the name, if there is one, then the amount as a word of its own, and then the

@@ -31,12 +31,19 @@ test "an edit may name a component" {
 
 test "a mix takes a percentage, spelled in any of the usual ways" {
   expect parse(each("mix h2 20%", "MIX h2 20 mol%", "mix  h2 20 mol %", "mix h2 2e1 Percent"))
-    == :mix("h2", 20)
-  expect parse("mix carbon di 0%") == :mix("carbon di", 0)
-  expect parse("mix h2 100%") == :mix("h2", 100)
+    == :mix(:component("h2"), 20)
+  expect parse("mix carbon di 0%") == :mix(:component("carbon di"), 0)
+  expect parse("mix h2 100%") == :mix(:component("h2"), 100)
   expect parse(
     "mix h2 {each("20 mol", "0 moles", "100.000000001%", "100.0000000001%", "99999999999%")}"
   ) fails :bad_mix_share
+}
+
+test "a sheet to mix in may have any name that can be saved" {
+  name = each("Rich", "well 7", "7", "sheet", "5%")
+  expect parse("mix {each("sheet", "SHEET")} {name} 30 %") == :mix(:sheet(name), 30)
+  expect parse("mix sheet ../a 30%") fails :bad_sheet_name
+  expect parse(each("mix sheet", "mix sheet 30%", "mix sheet well 7")) fails :usage(:mix)
 }
 
 test "other forms of mix are refused" {

@@ -677,3 +677,57 @@ test "a mix is an unsaved change" with scenarios {
     expect typed(["c1 100%", "save a", "mix h2 5%", "new"]).stderr.contains("unsaved changes")
   })
 }
+
+test "a saved sheet is mixed in, and doesn't count as opened" with scenarios {
+  with_console(() => {
+    _ = piped(["co2 2%", "c1 80%", "he 0%", "c2 17.5%", "tolerance 0.5", "save well 7"])
+    start: List<Str> = ["c1 8 mol", "n2 1 mol", "mix sheet well 7 30%"]
+    result = piped(start + ["save well 7"])
+    expect result.exit_code == 1 and result.stderr.contains("already a sheet named \"well 7\"")
+    expect result.stdout == """
+      line 1: methane 8 mol (total 8 mol)
+      line 2: nitrogen 1 mol (total 9 mol)
+      mixed in 30% sheet well 7
+      1  methane         86.342825237%
+      2  nitrogen         7.777777778%
+      3  carbon dioxide   0.603015075%
+      4  helium                     0%
+      5  ethane            5.27638191%
+      total 100%, tolerance 0.01%
+
+      """
+    expect piped(start + ["save"]).stderr.contains("no name yet")
+  })
+}
+
+test "the open sheet is mixed in as its file has it" with scenarios {
+  with_console(() => {
+    expect piped(["c1 100%", "save a", "edit 1 ar 100%", "mix sheet a 25%"]).stdout
+      .contains("1  argon    75%\n2  methane  25%\n")
+  })
+}
+
+test "a saved sheet has to pass by its own tolerance, after the current one" with scenarios {
+  with_console(() => {
+    _ = piped(["c1 85%", "c2 14%", "save rich", "n2 1 mol", "save both"])
+    expect piped(["c1 100%", "tolerance 2", "mix sheet rich 30%", "finish"]) == CommandResult {
+      exit_code: 1,
+      stdout: "line 1: methane 100% (total 100%)\ntolerance 2%\n",
+      stderr: "error: in sheet \"rich\", the shares add up to 99% (1% short of 100%), "
+        + "and the tolerance is 0.01%\n"
+        + stopped_at(3),
+    }
+
+    expect piped(["c1 100%", "mix sheet both 0%"]).stderr
+      .starts_with("error: in sheet \"both\", line 1 is in percent and line 3 is in moles;")
+    expect piped(["c1 9%", "mix sheet {each("rich", "absent")} 30%"]) == piped(["c1 9%", "finish"])
+  })
+}
+
+test "a missing or damaged sheet is refused as it is by open" with scenarios {
+  name = each("absent", "damaged")
+  with_console(() => {
+    write_file("damaged.sheet", "[")
+    expect piped(["c1 100%", "mix sheet {name} 5%"]) == piped(["c1 100%", "open {name}"])
+  })
+}

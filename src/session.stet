@@ -66,7 +66,15 @@ pub fn Session.enter(edit self, typed: Str) {
   }
 
   // The session remembers the file that it last read or wrote, and the sheet is the one it opened.
-  claim every storage.open(_) returned saved { @saved == saved and @sheet == saved.sheet }
+  // A sheet that's only mixed in doesn't count.
+  claim every storage.open(_) returned saved {
+    if commands.parse(typed) is :mix(_, _) {
+      @saved == old @saved
+    } else {
+      @saved == saved and @sheet == saved.sheet
+    }
+  }
+
   claim every storage.save(_, _, _) returned saved { @saved == saved }
   claim every storage.overwrite(_, _) returned saved { @saved == saved }
 
@@ -220,9 +228,12 @@ fn Session.run(edit self, command: Command) {
       removed = @sheet.remove(number)
       @print_with_total("removed {report.line_text(number, removed)}")
     }
-    :mix(name, share) => {
-      _ = blend.normalize(@sheet)  // A sheet that can't be mixed is refused before any question.
-      @apply_named(:mix(share), name)
+    :mix(gas, share) => {
+      _ = blend.normalize(@sheet)  // This sheet's own error comes before any about the other gas.
+      match gas {
+        :component(name) => @apply_named(:mix(share), name)
+        :sheet(name) => @mix(saved_blend(name), "sheet {printf.replace_control_chars(name)}", share)
+      }
     }
     :tolerance(tolerance) => {
       @sheet.tolerance = tolerance
@@ -319,6 +330,13 @@ fn Session.refuse(edit self, message: Str) {
   io.print_error("error: {message}")
 }
 
+fn saved_blend(name: storage.Name) -> Blend {
+  sheet = storage.open(name).sheet
+  blend.normalize(sheet) catch refusal {
+    fail Refused { message: "in sheet \"{name}\", {report.refusal_text(sheet, refusal)}" }
+  }
+}
+
 fn print_catalog(name: Str) {
   components = lookup.search(name)
   if components.is_empty() { fail no_match(name) }
@@ -356,7 +374,9 @@ spec fn is_change_by(command: Command, was: Sheet, now: Session) -> Bool {
     :remove(number) => 1 <= number <= was.lines.size
       and now.sheet.lines == was.lines.without(number - 1)
       and now.sheet.tolerance == was.tolerance
-    :mix(name, share) => is_applied_or_asked(was, now, :mix(share), name, lookup.find(name))
+    :mix(:component(name), share) =>
+      is_applied_or_asked(was, now, :mix(share), name, lookup.find(name))
+    :mix(:sheet(_), _) => now.sheet.tolerance == was.tolerance
     :tolerance(tolerance) => now.sheet.tolerance == tolerance and now.sheet.lines == was.lines
     :new => now.sheet.lines.is_empty() and now.sheet.tolerance == 0.01
     :open(_) => true
