@@ -9,6 +9,7 @@ pub table Verb | word: Str   | arguments: Str      | summary: Str {
   change       | "edit"      | "LINE [NAME] SHARE" | "change a line's share, or its component too"
   remove       | "remove"    | "LINE"              | "remove a line"
   mix          | "mix"       | "GAS PERCENT"       | "mix in another gas, as that share of the result"
+  unmix        | "unmix"     | ""                  | "bring back the lines from before the last mix"
   tolerance    | "tolerance" | "PERCENT"           | "set how far from 100% the shares may add up"
   show         | "show"      | ""                  | "list the sheet's lines"
   finish       | "finish"    | ""                  | "print the mole fractions and the gas's properties"
@@ -30,6 +31,7 @@ pub type Command =
   | change(number: Int, name: Text?, share: Share)
   | remove(number: Int)
   | mix(gas: Gas, share: Percent)
+  | unmix
   | tolerance(Tolerance)
   | show
   | finish
@@ -154,6 +156,7 @@ fn parse_line(line: Str) -> Command {
     }
     :remove => :remove(rest.to_int() else fail SyntaxError.usage(verb))
     :mix => parse_mix(rest)
+    :unmix => :unmix
     :tolerance => :tolerance(parse_tolerance(rest))
     :show => :show
     :finish => :finish

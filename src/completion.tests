@@ -7,6 +7,7 @@ fn completed(before: Str) -> List<Text> {
 test "a line starts with a command or a component" {
   expect completed("fin") == ["finish"]
   expect completed("mi") == ["mix"]
+  expect completed("un") == ["unmix"]
   expect completed(" to") == [" tolerance", " toluene"]
   expect completed("Carbon d") == ["carbon dioxide"]
 }

@@ -139,6 +139,7 @@ table Mistake | typed: Str      | message: Str {
   tolerance   | "tolerance 100" | "a tolerance is at least 0% and below 100%, with up to 9 decimals"
   usage       | "remove one"    | "expected \"remove LINE\""
   mix_share   | "mix h2 1 mol"  | "a mix takes a share from 0% to 100%"
+  no_mix      | "UNMIX"         | "there's no mix to take back"
   no_sheet    | "open a"        | "there's no sheet named \"a\"; \"sheets\" lists them"
   outside     | "save ../a"     | "a sheet's name can't have a slash, since it's kept in this folder"
 }
@@ -606,10 +607,20 @@ test "a saved sheet that has both units is put right line by line" with scenario
   })
 }
 
-test "a gas is mixed in by share, and the mixture can be mixed again" with scenarios {
+test "a gas is mixed in twice by share, and only the last mix can be taken back" with scenarios {
   with_console(() => {
-    result = piped(["c1 90%", "c2 7.5%", "n2 2.5%", "mix h2 20%", "finish", "MIX nitrogen 10 mol%"])
-    expect result.exit_code == 0 and result.stdout == """
+    result = piped([
+      "c1 90%",
+      "c2 7.5%",
+      "n2 2.5%",
+      "mix h2 20%",
+      "finish",
+      "MIX nitrogen 10 mol%",
+      "unmix",
+      "unmix",
+    ])
+    expect result.stderr == "error: there's no mix to take back\n" + stopped_at(8)
+    expect result.exit_code == 1 and result.stdout == """
       line 1: methane 90% (total 90%)
       line 2: ethane 7.5% (total 97.5%)
       line 3: nitrogen 2.5% (total 100%)
@@ -636,6 +647,11 @@ test "a gas is mixed in by share, and the mixture can be mixed again" with scena
       2  ethane     5.4%
       3  nitrogen  11.8%
       4  hydrogen    18%
+      total 100%, tolerance 0.01%
+      1  methane   72%
+      2  ethane     6%
+      3  nitrogen   2%
+      4  hydrogen  20%
       total 100%, tolerance 0.01%
 
       """
@@ -729,5 +745,12 @@ test "a missing or damaged sheet is refused as it is by open" with scenarios {
   with_console(() => {
     write_file("damaged.sheet", "[")
     expect piped(["c1 100%", "mix sheet {name} 5%"]) == piped(["c1 100%", "open {name}"])
+  })
+}
+
+test "unmix brings back the units, and leaves the tolerance alone" with scenarios {
+  with_console(() => {
+    expect piped(["c1 5 mol", "mix n2 1%", "tolerance 2", "save a", "unmix"]).stdout
+      .ends_with("saved a\n1  methane  5 mol\ntotal 5 mol, tolerance 2%\n")
   })
 }

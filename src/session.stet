@@ -15,7 +15,8 @@ pub type Session {
   sheet: Sheet,
   saved: storage.Saved? = none,
   question: Question? = none,
-  warned_about: Command? = none,           // The last command, if it would have discarded changes.
+  before_mix: Sheet? = none,  // The sheet before the last mix, while that can be taken back.
+  warned_about: Command? = none,  // The last command, if it would have discarded changes.
   pub readonly has_refused: Bool = false,  // Whether the last line got an error.
   pub readonly has_quit: Bool = false,
 }
@@ -226,6 +227,7 @@ fn Session.run(edit self, command: Command) {
     }
     :remove(number) => {
       removed = @sheet.remove(number)
+      @before_mix = none
       @print_with_total("removed {report.line_text(number, removed)}")
     }
     :mix(gas, share) => {
@@ -235,6 +237,7 @@ fn Session.run(edit self, command: Command) {
         :sheet(name) => @mix(saved_blend(name), "sheet {printf.replace_control_chars(name)}", share)
       }
     }
+    :unmix => @unmix()
     :tolerance(tolerance) => {
       @sheet.tolerance = tolerance
       Console.print("tolerance {report.percent_text(tolerance.units)}")
@@ -245,6 +248,7 @@ fn Session.run(edit self, command: Command) {
     :new => {
       @sheet = Sheet.new()
       @saved = none
+      @before_mix = none
       Console.print("started an empty sheet")
     }
     :save(name, overwrites) => @save(name, overwrites)
@@ -252,6 +256,7 @@ fn Session.run(edit self, command: Command) {
       saved = storage.open(name)
       @sheet = saved.sheet
       @saved = saved
+      @before_mix = none
       Console.print(report.sheet_text(@sheet))
     }
     :sheets => print_sheets()
@@ -298,12 +303,21 @@ fn Session.put(edit self, place: Place, line: Line) {
     }
   }
 
+  @before_mix = none
   @print_with_total(report.line_text(number, line))
 }
 
 fn Session.mix(edit self, added: Blend, title: Str, share: Percent) {
-  @sheet = mixing.mix(blend.normalize(@sheet), added, share, @sheet.tolerance)
+  mixed = mixing.mix(blend.normalize(@sheet), added, share, @sheet.tolerance)
+  @before_mix = replace(edit @sheet, mixed)
   Console.print("mixed in {report.percent_text(share.units)} {title}")
+  Console.print(report.sheet_text(@sheet))
+}
+
+fn Session.unmix(edit self) {
+  var earlier = @before_mix.take() else fail Refused { message: "there's no mix to take back" }
+  earlier.tolerance = @sheet.tolerance
+  @sheet = earlier
   Console.print(report.sheet_text(@sheet))
 }
 
@@ -376,7 +390,7 @@ spec fn is_change_by(command: Command, was: Sheet, now: Session) -> Bool {
       and now.sheet.tolerance == was.tolerance
     :mix(:component(name), share) =>
       is_applied_or_asked(was, now, :mix(share), name, lookup.find(name))
-    :mix(:sheet(_), _) => now.sheet.tolerance == was.tolerance
+    :mix(:sheet(_), _) | :unmix => now.sheet.tolerance == was.tolerance
     :tolerance(tolerance) => now.sheet.tolerance == tolerance and now.sheet.lines == was.lines
     :new => now.sheet.lines.is_empty() and now.sheet.tolerance == 0.01
     :open(_) => true

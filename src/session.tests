@@ -1,5 +1,6 @@
 // Two consoles share a folder and take turns, and each is compared with a plain model of NOTES.md.
 import system { FakeDisk, FakeStdout }
+import ./samples { percent }
 import ./sheet { Amount, Tolerance }
 
 with Fs, Disk, FileInfo, FileControl = FakeDisk.new(), Console, Stdout = FakeStdout.new()
@@ -26,6 +27,10 @@ type Step =
   | change(Number, Gas?, Portion)
   | change_to_c4(Number, Portion)
   | remove(Number)
+  | mix(Gas)
+  | mix_c4
+  | mix_sheet(File)
+  | unmix
   | tolerance(Number)
   | finish
   | mistake
@@ -41,7 +46,11 @@ fn Step.typed(self) -> Text {
     :change(number, gas, portion) => "edit {number} {gas?.typed else ""} {portion.typed}"
     :change_to_c4(number, portion) => "edit {number} c4 {portion.typed}"
     :remove(number) => "remove {number}"
-    :tolerance(percent) => "tolerance {percent * 25}"
+    :mix(gas) => "mix {gas.typed} 25%"
+    :mix_c4 => "mix c4 25%"
+    :mix_sheet(file) => "mix sheet {file.name} 25%"
+    :unmix => "unmix"
+    :tolerance(quarters) => "tolerance {quarters * 25}"
     :finish => "finish"
     :mistake => "xenon 5%"
     :new => "new"
@@ -52,10 +61,28 @@ fn Step.typed(self) -> Text {
 
 data Page { lines: List<Line> = [], tolerance: Tolerance = 0.01 }
 
+fn Page.total(self) -> i128 { @lines.sum(line => i128(line.share.amount.units)) }
+
+fn Page.amount_of(self, component: Component) -> i128 {
+  @lines.first_where(line => line.component == component)?.share.amount.units else 0
+}
+
+fn Page.can_finish(self) -> Bool {
+  in_percent = @lines.count(line => line.share.unit == :percent)
+  if in_percent < @lines.size { return in_percent == 0 }
+  (@total() - 100_000_000_000).abs() <= @tolerance.units
+}
+
+fn pure(component: Component) -> Page { Page { lines: [percent(component, 100)] } }
+
+// A line of "c4", with its number if it's an edit, or a mix of it.
+type Waiting = line(Int?, Share) | mix
+
 data Model {
   is_interactive: Bool,
   page: Page = Page {},
-  waiting: (Int?, Share)? = none,  // A line of "c4", with its number if it's an edit.
+  waiting: Waiting? = none,
+  unmixed: List<Line>? = none,
   seen: (File, Page)? = none,
   warned: Step? = none,
 }
@@ -76,11 +103,14 @@ fn Model.enter(edit self, step: Step, edit files: Map<File, Page>) -> Bool {
 fn Model.run(edit self, step: Step, edit files: Map<File, Page>) -> Bool {
   match step {
     :add(gas, portion) => return @put(none, gas.component, portion.share)
-    :add_c4(portion) => @waiting = (none, portion.share)
+    :add_c4(portion) => @waiting = :line(none, portion.share)
     :answer(choice) => {
       if choice is not 1 | 2 { return false }
-      (number, share) = @waiting.take() else return false
-      return @put(number, if choice == 1 { :n_butane } else { :isobutane }, share)
+      chosen: Component = if choice == 1 { :n_butane } else { :isobutane }
+      return match @waiting.take() else return false {
+        :line(number, share) => @put(number, chosen, share)
+        :mix => @mix(pure(chosen))
+      }
     }
     :change(number, gas, portion) => {
       line = @page.lines.get(number - 1) else return false
@@ -88,20 +118,24 @@ fn Model.run(edit self, step: Step, edit files: Map<File, Page>) -> Bool {
     }
     :change_to_c4(number, portion) => {
       if @page.lines.get(number - 1) is none { return false }
-      @waiting = (number, portion.share)
+      @waiting = :line(number, portion.share)
     }
     :remove(number) => {
       if @page.lines.get(number - 1) is none { return false }
       _ = @page.lines.remove(number - 1)
+      @unmixed = none
     }
+    :mix(gas) => return @mix(pure(gas.component))
+    :mix_c4 => {
+      if not @page.can_finish() { return false }
+      @waiting = :mix
+    }
+    :mix_sheet(file) => return @mix(files.get(file) else return false)
+    :unmix => @page.lines = @unmixed.take() else return false
     :tolerance(quarters) => @page.tolerance = Tolerance.units(quarters * 25_000_000_000)
-    :finish => {
-      halves = @page.lines.count(line => line.share.unit == :percent)
-      if halves < @page.lines.size { return halves == 0 }
-      return (halves - 2).abs() * 50_000_000_000 <= @page.tolerance.units
-    }
+    :finish => return @page.can_finish()
     :mistake => return false
-    :new => (@page, @seen) = (Page {}, none)
+    :new => (@page, @seen, @unmixed) = (Page {}, none, none)
     :save(given, insists) => {
       file = given else @seen.map(((name, _)) => name) else return false
       expected = if @seen is some((name, page)) and name == file { some(copy page) } else { none }
@@ -111,6 +145,7 @@ fn Model.run(edit self, step: Step, edit files: Map<File, Page>) -> Bool {
     }
     :open(file) => {
       @page = files.get(file) else return false
+      @unmixed = none
       @seen = (file, @page)
     }
   }
@@ -125,6 +160,29 @@ fn Model.put(edit self, number: Int?, component: Component, share: Share) -> Boo
 
   line = Line { component, share }
   if number is some(existing) { @page.lines[existing - 1] = line } else { @page.lines.push(line) }
+  @unmixed = none
+  true
+}
+
+// Makes the page a quarter of the other, and three quarters of what it was.
+fn Model.mix(edit self, other: Page) -> Bool {
+  if not @page.can_finish() or not other.can_finish() { return false }
+  var components = List<Component>()
+  for line in @page.lines + other.lines { components.push_unique(line.component) }
+
+  whole = @page.total() * other.total()
+  exact = components.map(one => {
+    25_000_000_000
+      * (3 * @page.amount_of(one) * other.total() + other.amount_of(one) * @page.total())
+  })
+
+  var amounts = exact.map(share => Int(share / whole))
+  by_loss = List.filled_by(exact.size, index => index).sorted_by(index => -(exact[index] % whole))
+  for index in by_loss[..100_000_000_000 - amounts.sum()] { amounts[index] += 1 }
+
+  @unmixed = @page.lines
+  @page.lines =
+    List.filled_by(amounts.size, index => percent(components[index], Amount.units(amounts[index])))
   true
 }
 
@@ -178,6 +236,32 @@ test "they agree after any two steps on a sheet that both have opened" {
     (each(false, true), each(steps)),
     (true, :save(none, false)),
     (false, :save(:a, false)),
+  ])
+}
+
+const mixing_steps: List<Step> = [
+  :add(:methane, :moles),
+  :change(1, none, :half),
+  :change(0, none, :half),
+  :mix(:butane),
+  :mix_c4,
+  :mix_sheet(:a),
+  :mix_sheet(:b),
+  :unmix,
+  :mistake,
+]
+
+test "they agree on what unmix brings back, after any two steps that follow a mix" {
+  compare([
+    (true, :add(:methane, :moles)),
+    (true, :add(:butane, :moles)),
+    (true, :save(:a, false)),
+    (true, :mix(:methane)),
+    (true, each(steps + mixing_steps)),
+    (true, each(steps + mixing_steps)),
+    (true, :unmix),
+    (true, :unmix),
+    (true, :save(none, false)),
   ])
 }
 
