@@ -3,6 +3,7 @@ import unicode
 import ./mixing { Percent }
 import ./sheet { Amount, Number, Share, Tolerance, Unit }
 import ./storage
+import ./targets { Figure, Target }
 
 pub table Verb | word: Str   | arguments: Str      | summary: Str {
   add          | "add"       | "NAME SHARE"        | "add a line; the word \"add\" can be left out"
@@ -25,12 +26,15 @@ pub table Verb | word: Str   | arguments: Str      | summary: Str {
 
 pub type Gas = component(name: Text) | sheet(name: storage.Name)
 
+// How much of a gas to mix in.
+pub type Dose = share(Percent) | target(Target)
+
 pub type Command =
   | blank
   | add(name: Text, share: Share)
   | change(number: Int, name: Text?, share: Share)
   | remove(number: Int)
-  | mix(gas: Gas, share: Percent)
+  | mix(gas: Gas, dose: Dose)
   | unmix
   | tolerance(Tolerance)
   | show
@@ -55,6 +59,7 @@ pub type SyntaxError =
 
 pub fn SyntaxError.message(self) -> Text {
   match self {
+    :usage(:mix) => "expected \"{Verb.mix.usage()}\" or \"mix GAS to wobbe|heating|density NUMBER\""
     :usage(verb) => "expected \"{verb.usage()}\""
     :not_understood => "expected a line such as \"methane 90%\", or a command from \"help\""
     :no_unit => "a share ends with its unit, as in \"90%\" or \"2.5 mol\""
@@ -179,10 +184,17 @@ fn parse_line(line: Str) -> Command {
 
 pub fn help_text() -> Text {
   var rows = List<List<Text>>()
-  for verb in Verb.all { rows.push([verb.usage(), verb.summary]) }
+  for verb in Verb.all {
+    rows.push([verb.usage(), verb.summary])
+    if verb == :mix {
+      rows.push(["mix GAS to TARGET", "mix in the least of it that reaches TARGET"])
+    }
+  }
+
   unicode.format_table(rows, [])
     + "A NAME may be partial, as in \"isob\" or \"co2\". A SHARE is like \"90%\" or \"2.5 mol\"."
     + "\nA GAS is a NAME, or \"sheet SHEET\" for a saved sheet."
+    + "\nA TARGET is like \"wobbe 51.4\", \"heating 39.5\" or \"density 0.6\"."
 }
 
 pub fn Verb.named(word: Str) -> Verb? {
@@ -202,12 +214,25 @@ fn parse_bare_line(line: Str) -> Command {
 }
 
 fn parse_mix(text: Str) -> Command {
+  if split_target(text) is some((name, target)) { return :mix(parse_gas(name), :target(target)) }
+
   (some(name), share, digits) =
     split_entry(text) catch mistake { fail mix_mistake(mistake) } else fail SyntaxError.usage(:mix)
   gas = parse_gas(name)
   if gas is :component(_) { refuse_two_numbers(name, digits) }
   if share.unit != :percent { fail SyntaxError.bad_mix_share }
-  :mix(gas, Percent.of(share.amount) else fail SyntaxError.bad_mix_share)
+  :mix(gas, :share(Percent.of(share.amount) else fail SyntaxError.bad_mix_share))
+}
+
+// Reads "GAS to FIGURE NUMBER" from its end, since a sheet's name may have any of those words.
+fn split_target(text: Str) -> (Text, Target)? {
+  (before_number, digits) = text.cut_last(' ')
+  (before_figure, word) = before_number.cut_last(' ')
+  (gas, preposition) = before_figure.cut_last(' ')
+  if not (try preposition).equals_no_case_ascii("to") { return none }
+
+  figure = try Figure.from_name((try word).lower_ascii())
+  (gas, Target { figure, value: try parse_amount(try digits) })
 }
 
 // Rewords a mistake in a share for "mix". One that's far over 100% can't even be read as an amount.
@@ -221,8 +246,13 @@ fn mix_mistake(mistake: SyntaxError) -> SyntaxError {
 
 fn parse_gas(text: Str) -> Gas {
   (first, rest) = text.cut(' ')
-  if not first.equals_no_case_ascii("sheet") { return :component(text) }
-  :sheet(parse_sheet_name(rest else fail SyntaxError.usage(:mix)))
+  if first.equals_no_case_ascii("sheet") {
+    return :sheet(parse_sheet_name(rest else fail SyntaxError.usage(:mix)))
+  }
+
+  // This is a target that's been miswritten, as in "h2 to wobbe 44%".
+  if text.words().any(word => word.equals_no_case_ascii("to")) { fail SyntaxError.usage(:mix) }
+  :component(text)
 }
 
 // Reads "[NAME] SHARE" from its end, since a name may have spaces and digits.

@@ -31,17 +31,42 @@ test "an edit may name a component" {
 
 test "a mix takes a percentage, spelled in any of the usual ways" {
   expect parse(each("mix h2 20%", "MIX h2 20 mol%", "mix  h2 20 mol %", "mix h2 2e1 Percent"))
-    == :mix(:component("h2"), 20)
-  expect parse("mix carbon di 0%") == :mix(:component("carbon di"), 0)
-  expect parse("mix h2 100%") == :mix(:component("h2"), 100)
+    == :mix(:component("h2"), :share(20))
+  expect parse("mix carbon di 0%") == :mix(:component("carbon di"), :share(0))
+  expect parse("mix h2 100%") == :mix(:component("h2"), :share(100))
   expect parse(
     "mix h2 {each("20 mol", "0 moles", "100.000000001%", "100.0000000001%", "99999999999%")}"
   ) fails :bad_mix_share
 }
 
+test "a mix may aim at any of the three figures" {
+  (word, figure): (Str, Figure) =
+    each(("wobbe", :wobbe), ("Heating", :heating), ("DENSITY", :density))
+  expect parse("mix carbon di {each("to", "TO")} {word} {each("51.4", "5.14e1")}")
+    == :mix(:component("carbon di"), :target(Target { figure, value: 51.4 }))
+}
+
+test "a miswritten target gets the usage" {
+  ending = each(
+    "",
+    "wobbe",
+    "44",
+    "44%",
+    "octane 44",
+    "wobbe 44%",
+    "wobbe 44 mol",
+    "wobbe -1",
+    "wobbe 4 4",
+  )
+  expect parse("mix h2 to {ending}") fails :usage(:mix)
+  expect parse("mix {each("to", "h2", "h2 at", "sheet to")} wobbe 44") fails :usage(:mix)
+}
+
 test "a sheet to mix in may have any name that can be saved" {
-  name = each("Rich", "well 7", "7", "sheet", "5%")
-  expect parse("mix {each("sheet", "SHEET")} {name} 30 %") == :mix(:sheet(name), 30)
+  name = each("Rich", "well 7", "7", "sheet", "5%", "a to wobbe", "a to wobbe 51")
+  expect parse("mix {each("sheet", "SHEET")} {name} 30 %") == :mix(:sheet(name), :share(30))
+  expect parse("mix sheet {name} to heating 40")
+    == :mix(:sheet(name), :target(Target { figure: :heating, value: 40 }))
   expect parse("mix sheet ../a 30%") fails :bad_sheet_name
   expect parse(each("mix sheet", "mix sheet 30%", "mix sheet well 7")) fails :usage(:mix)
 }

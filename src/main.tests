@@ -139,6 +139,7 @@ table Mistake | typed: Str      | message: Str {
   tolerance   | "tolerance 100" | "a tolerance is at least 0% and below 100%, with up to 9 decimals"
   usage       | "remove one"    | "expected \"remove LINE\""
   mix_share   | "mix h2 1 mol"  | "a mix takes a share from 0% to 100%"
+  mix_usage   | "mix h2"        | `expected "mix GAS PERCENT" or "mix GAS to wobbe|heating|density NUMBER"`
   no_mix      | "UNMIX"         | "there's no mix to take back"
   no_sheet    | "open a"        | "there's no sheet named \"a\"; \"sheets\" lists them"
   outside     | "save ../a"     | "a sheet's name can't have a slash, since it's kept in this folder"
@@ -165,6 +166,7 @@ test "catalog, help and quit" with scenarios {
     expect piped(["catalog h2s"]).stdout.lines()[1..]
       == ["hydrogen sulfide  H2S      34.080880       562.380"]
     expect piped(["help"]).stdout.contains("edit LINE [NAME] SHARE")
+    expect piped(["help"]).stdout.contains("mix GAS to TARGET")
     expect piped(["quit", "show"]) == CommandResult {}
     expect run_command("--help").stdout.contains("usage")
     expect run_command("--nonsense", input: "show").exit_code == 2
@@ -752,5 +754,216 @@ test "unmix brings back the units, and leaves the tolerance alone" with scenario
   with_console(() => {
     expect piped(["c1 5 mol", "mix n2 1%", "tolerance 2", "save a", "unmix"]).stdout
       .ends_with("saved a\n1  methane  5 mol\ntotal 5 mol, tolerance 2%\n")
+  })
+}
+
+fn save_lng() {
+  lines: List<Str> = [
+    "c1 89.52%", "c2 6.31%", "c3 2.47%", "ic4 0.48%", "nc4 0.62%", "ic5 0.05%", "n2 0.55%",
+  ]
+  expect piped(lines + ["save lng"]).exit_code == 0
+}
+
+test "a gas is ballasted to a Wobbe index, or enriched to a heating value" with scenarios {
+  with_console(() => {
+    save_lng()
+    result = piped([
+      "open lng",
+      "mix n2 to wobbe 51.2",
+      "finish",
+      "unmix",
+      "mix propa to heating 43",
+      "finish",
+    ])
+    expect result.exit_code == 0 and result.stdout == """
+      1  methane     89.52%
+      2  ethane       6.31%
+      3  propane      2.47%
+      4  isobutane    0.48%
+      5  n-butane     0.62%
+      6  isopentane   0.05%
+      7  nitrogen     0.55%
+      total 100%, tolerance 0.01%
+      mixed in 2.082% nitrogen
+      1  methane     87.6561936%
+      2  ethane       6.1786258%
+      3  propane      2.4185746%
+      4  isobutane    0.4700064%
+      5  n-butane     0.6070916%
+      6  isopentane    0.048959%
+      7  nitrogen      2.620549%
+      total 100%, tolerance 0.01%
+      Normalized from 100%.
+
+      Component   Mole fraction  Exactly
+      methane          0.876562  54785121/62500000
+      ethane           0.061786  30893129/500000000
+      propane          0.024186  12092873/500000000
+      isobutane        0.004700  146877/31250000
+      n-butane         0.006071  1517729/250000000
+      isopentane       0.000490  48959/100000000
+      nitrogen         0.026205  2620549/100000000
+
+      Gross heating value  40.787 MJ/m³
+      Relative density     0.63462
+      Wobbe index          51.199 MJ/m³
+      (ideal gas, burned and metered at 15 °C and 101.325 kPa)
+      1  methane     89.52%
+      2  ethane       6.31%
+      3  propane      2.47%
+      4  isobutane    0.48%
+      5  n-butane     0.62%
+      6  isopentane   0.05%
+      7  nitrogen     0.55%
+      total 100%, tolerance 0.01%
+      mixed in 2.573% propane
+      1  methane     87.2166504%
+      2  ethane       6.1476437%
+      3  propane      4.9794469%
+      4  isobutane    0.4676496%
+      5  n-butane     0.6040474%
+      6  isopentane   0.0487135%
+      7  nitrogen     0.5358485%
+      total 100%, tolerance 0.01%
+      Normalized from 100%.
+
+      Component   Mole fraction  Exactly
+      methane          0.872167  109020813/125000000
+      ethane           0.061476  61476437/1000000000
+      propane          0.049794  49794469/1000000000
+      isobutane        0.004676  292281/62500000
+      n-butane         0.006040  3020237/500000000
+      isopentane       0.000487  97427/200000000
+      nitrogen         0.005358  1071697/200000000
+
+      Gross heating value  43.000 MJ/m³
+      Relative density     0.65057
+      Wobbe index          53.312 MJ/m³
+      (ideal gas, burned and metered at 15 °C and 101.325 kPa)
+
+      """
+  })
+}
+
+test "a Wobbe index that turns round is reached the first time, or not at all" with scenarios {
+  with_console(() => {
+    result = piped(["c1 100%", "mix h2 to wobbe 44", "finish", "unmix", "mix h2 to wobbe 40"])
+    expect result.stderr
+      == "error: no share of hydrogen reaches that; the nearest is 42.202, at 81.293%\n"
+        + stopped_at(5)
+    expect result.exit_code == 1 and result.stdout == """
+      line 1: methane 100% (total 100%)
+      mixed in 55.522% hydrogen
+      1  methane   44.478%
+      2  hydrogen  55.522%
+      total 100%, tolerance 0.01%
+      Normalized from 100%.
+
+      Component  Mole fraction  Exactly
+      methane         0.444780  22239/50000
+      hydrogen        0.555220  27761/50000
+
+      Gross heating value  23.489 MJ/m³
+      Relative density     0.28498
+      Wobbe index          44.000 MJ/m³
+      (ideal gas, burned and metered at 15 °C and 101.325 kPa)
+      1  methane  100%
+      total 100%, tolerance 0.01%
+
+      """
+  })
+}
+
+test "a target that's already met takes 0%, and a gas for a target is asked about" with scenarios {
+  with_console(() => {
+    result = piped([
+      "c1 5 mol",
+      "mix n2 to wobbe 50.663",
+      "unmix",
+      "mix butane to density 0.6",
+      "2",
+      "he 0%",
+      "unmix",
+    ])
+    expect result.stderr == "error: there's no mix to take back\n" + stopped_at(7)
+    expect result.exit_code == 1 and result.stdout == """
+      line 1: methane 5 mol (total 5 mol)
+      mixed in 0% nitrogen
+      1  methane   100%
+      2  nitrogen    0%
+      total 100%, tolerance 0.01%
+      1  methane  5 mol
+      total 5 mol, tolerance 0.01%
+      "butane" could be:
+        1)  n-butane   C4H10
+        2)  isobutane  C4H10
+      Type a number, or an empty line for none.
+      mixed in 3.177% isobutane
+      1  methane    96.823%
+      2  isobutane   3.177%
+      total 100%, tolerance 0.01%
+      line 3: helium 0% (total 100%)
+
+      """
+  })
+}
+
+test "a saved sheet is mixed in to a target, or comes nearest to it" with scenarios {
+  with_console(() => {
+    save_lng()
+    result = piped([
+      "c1 1 mol",
+      "n2 1 mol",
+      "co2 1 mol",
+      "mix he 50%",
+      "unmix",
+      "mix sheet lng to heating 30",
+      "mix sheet lng to wobbe 60",
+    ])
+    expect result.stderr
+      == "error: no share of sheet lng reaches that; the nearest is 52.581, at 99.993%\n"
+        + stopped_at(7)
+    expect result.exit_code == 1 and result.stdout == """
+      line 1: methane 1 mol (total 1 mol)
+      line 2: nitrogen 1 mol (total 2 mol)
+      line 3: carbon dioxide 1 mol (total 3 mol)
+      mixed in 50% helium
+      1  methane         16.666666667%
+      2  nitrogen        16.666666667%
+      3  carbon dioxide  16.666666666%
+      4  helium                    50%
+      total 100%, tolerance 0.01%
+      1  methane         1 mol
+      2  nitrogen        1 mol
+      3  carbon dioxide  1 mol
+      total 3 mol, tolerance 0.01%
+      mixed in 59.93% sheet lng
+      1  methane         67.006002667%
+      2  nitrogen        13.686281667%
+      3  carbon dioxide  13.356666666%
+      4  ethane              3.781583%
+      5  propane             1.480271%
+      6  isobutane           0.287664%
+      7  n-butane            0.371566%
+      8  isopentane          0.029965%
+      total 100%, tolerance 0.01%
+
+      """
+  })
+}
+
+test "a target out of reach leaves the sheet, and the mix before it, as they were" with scenarios {
+  with_console(() => {
+    result = typed(["c1 1 mol", "mix n2 0%", "mix butane to density 3", "1", "show", "unmix"])
+    expect result.stderr
+      == "error: no share of n-butane reaches that; the nearest is 2.00660, at 100%\n"
+    expect result.stdout.ends_with("""
+      1  methane   100%
+      2  nitrogen    0%
+      total 100%, tolerance 0.01%
+      1  methane  1 mol
+      total 1 mol, tolerance 0.01%
+
+      """)
   })
 }

@@ -7,6 +7,7 @@ import ./numerals {
 }
 import ./properties { Properties }
 import ./sheet { Line, Share, Sheet }
+import ./targets { Figure, OutOfReach }
 
 spec fn in_percent(billionths: Int) -> [u8] { shortest_decimal(billionths, 9) + "%" }
 
@@ -125,6 +126,16 @@ fn gap_text(gap: Gap) -> Text {
   sum = percent_text(hundred_percent + gap)
   if gap == 0 { return sum }
   "{sum} ({percent_text(gap.abs())} {if gap < 0 { "short of" } else { "over" }} 100%)"
+}
+
+pub fn out_of_reach_text(gas: Str, figure: Figure, nearest: OutOfReach) -> Text {
+  printed = match figure {
+    :wobbe => "{nearest.figures.wobbe_index}"
+    :heating => "{nearest.figures.heating_value}"
+    :density => "{nearest.figures.relative_density}"
+  }
+
+  "no share of {gas} reaches that; the nearest is {printed}, at {percent_text(nearest.share.units)}"
 }
 
 pub fn catalog_text(components: [Component]) -> Text {

@@ -3,12 +3,13 @@ import io
 import printf
 import ./blend { Blend }
 import ./catalog { Component }
-import ./commands { Command, SyntaxError }
+import ./commands { Command, Dose, SyntaxError }
 import ./lookup
-import ./mixing { Percent }
+import ./mixing
 import ./report
 import ./sheet { EditError, Line, Share, Sheet }
 import ./storage
+import ./targets { OutOfReach }
 
 pub type Session {
   is_interactive: Bool,
@@ -25,7 +26,7 @@ pub type Session {
 type Place = end | line(number: Int)
 
 // What to do with a component once it's known.
-type Purpose = put(Place, Share) | mix(Percent)
+type Purpose = put(Place, Share) | mix(Dose)
 
 // A line that's waiting for the user to choose its component.
 type Question { purpose: Purpose, name: Text, candidates: List<Component> }
@@ -230,11 +231,11 @@ fn Session.run(edit self, command: Command) {
       @before_mix = none
       @print_with_total("removed {report.line_text(number, removed)}")
     }
-    :mix(gas, share) => {
+    :mix(gas, dose) => {
       _ = blend.normalize(@sheet)  // This sheet's own error comes before any about the other gas.
       match gas {
-        :component(name) => @apply_named(:mix(share), name)
-        :sheet(name) => @mix(saved_blend(name), "sheet {printf.replace_control_chars(name)}", share)
+        :component(name) => @apply_named(:mix(dose), name)
+        :sheet(name) => @mix(saved_blend(name), "sheet {printf.replace_control_chars(name)}", dose)
       }
     }
     :unmix => @unmix()
@@ -283,7 +284,7 @@ fn Session.apply_named(edit self, purpose: Purpose, name: Str) {
 fn Session.apply(edit self, purpose: Purpose, component: Component) {
   match purpose {
     :put(place, share) => @put(place, Line { component, share })
-    :mix(share) => @mix(Blend.pure(component), component.title, share)
+    :mix(dose) => @mix(Blend.pure(component), component.title, dose)
   }
 }
 
@@ -307,8 +308,16 @@ fn Session.put(edit self, place: Place, line: Line) {
   @print_with_total(report.line_text(number, line))
 }
 
-fn Session.mix(edit self, added: Blend, title: Str, share: Percent) {
-  mixed = mixing.mix(blend.normalize(@sheet), added, share, @sheet.tolerance)
+fn Session.mix(edit self, added: Blend, title: Str, dose: Dose) {
+  base = blend.normalize(@sheet)
+  share = match dose {
+    :share(given) => given
+    :target(target) => targets.find_share(base, added, target) catch OutOfReach(nearest) {
+      fail Refused { message: report.out_of_reach_text(title, target.figure, nearest) }
+    }
+  }
+
+  mixed = mixing.mix(base, added, share, @sheet.tolerance)
   @before_mix = replace(edit @sheet, mixed)
   Console.print("mixed in {report.percent_text(share.units)} {title}")
   Console.print(report.sheet_text(@sheet))
@@ -388,8 +397,8 @@ spec fn is_change_by(command: Command, was: Sheet, now: Session) -> Bool {
     :remove(number) => 1 <= number <= was.lines.size
       and now.sheet.lines == was.lines.without(number - 1)
       and now.sheet.tolerance == was.tolerance
-    :mix(:component(name), share) =>
-      is_applied_or_asked(was, now, :mix(share), name, lookup.find(name))
+    :mix(:component(name), dose) =>
+      is_applied_or_asked(was, now, :mix(dose), name, lookup.find(name))
     :mix(:sheet(_), _) | :unmix => now.sheet.tolerance == was.tolerance
     :tolerance(tolerance) => now.sheet.tolerance == tolerance and now.sheet.lines == was.lines
     :new => now.sheet.lines.is_empty() and now.sheet.tolerance == 0.01
