@@ -5,7 +5,7 @@ import ./blend { Blend }
 import ./catalog { Component }
 import ./commands { Command, Dose, SyntaxError }
 import ./lookup
-import ./mixing
+import ./mixing { Mixer }
 import ./report
 import ./sheet { EditError, Line, Share, Sheet }
 import ./storage
@@ -309,15 +309,15 @@ fn Session.put(edit self, place: Place, line: Line) {
 }
 
 fn Session.mix(edit self, added: Blend, title: Str, dose: Dose) {
-  base = blend.normalize(@sheet)
+  mixer = Mixer(blend.normalize(@sheet), added)
   share = match dose {
     :share(given) => given
-    :target(target) => targets.find_share(base, added, target) catch OutOfReach(nearest) {
+    :target(target) => targets.find_share(mixer, target) catch OutOfReach(nearest) {
       fail Refused { message: report.out_of_reach_text(title, target.figure, nearest) }
     }
   }
 
-  mixed = mixing.mix(base, added, share, @sheet.tolerance)
+  mixed = mixer.mix(share, @sheet.tolerance)
   @before_mix = replace(edit @sheet, mixed)
   Console.print("mixed in {report.percent_text(share.units)} {title}")
   Console.print(report.sheet_text(@sheet))

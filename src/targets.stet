@@ -1,6 +1,6 @@
 // Finds how much of a gas brings a blend's heating value, density or Wobbe index to a target.
-import ./blend { Blend }
-import ./mixing { Percent }
+import ./blend
+import ./mixing { Mixer, Percent }
 import ./properties { Properties }
 import ./sheet { Amount }
 
@@ -16,11 +16,11 @@ pub data OutOfReach { share: Percent, figures: Properties }
 
 // Returns the smallest share that gives the target or a figure past it. Every step is tried in
 // turn, since a figure can turn round, and rounding makes it waver even where it doesn't.
-pub fn find_share(base: Blend, added: Blend, target: Target) -> Percent {
-  var nearest = OutOfReach { share: 0, figures: figures_at(base, added, 0) }
+pub fn find_share(mixer: Mixer, target: Target) -> Percent {
+  var nearest = OutOfReach { share: 0, figures: figures_at(mixer, 0) }
   starts_above = target.excess(nearest.figures) > 0
   for step in 0..last_step + 1 {
-    figures = figures_at(base, added, step)
+    figures = figures_at(mixer, step)
     excess = target.excess(figures)
     if excess == 0 or (excess > 0) != starts_above { return share_at(step) }
     if excess.abs() < target.excess(nearest.figures).abs() {
@@ -34,8 +34,8 @@ pub fn find_share(base: Blend, added: Blend, target: Target) -> Percent {
 fn share_at(step: Step) -> Percent { Percent.units(step * 1_000_000) }
 
 // These come from the rounded sheet, as they would for "finish".
-fn figures_at(base: Blend, added: Blend, step: Step) -> Properties {
-  Properties.of(blend.normalize(mixing.mix(base, added, share_at(step), 0)))
+fn figures_at(mixer: Mixer, step: Step) -> Properties {
+  Properties.of(blend.normalize(mixer.mix(share_at(step), 0)))
 }
 
 // How far the printed figure is above the target, in billionths.
