@@ -5,6 +5,7 @@ import os
 import random
 import re
 import subprocess
+from decimal import Decimal
 from fractions import Fraction
 
 BILLION = 10**9
@@ -31,6 +32,10 @@ def typed(billionths):
     return f"{billionths // BILLION}.{billionths % BILLION:09}"
 
 
+def entered(lines):
+    return [f"{name} {typed(amount)} {unit}" for name, amount, unit in lines]
+
+
 CATALOG = {
     name: (Fraction(mass), Fraction(heat))
     for name, _, mass, heat in rows(console(["catalog"]).stdout)[1:]
@@ -39,8 +44,7 @@ CATALOG = {
 
 def check(lines, tolerance):
     """Each line is (name, billionths, unit). Returns whether the sheet was accepted."""
-    entries = [f"{name} {typed(amount)} {unit}" for name, amount, unit in lines]
-    result = console(entries + [f"tolerance {typed(tolerance)}", "save! a", "new", "open a", "finish"])
+    result = console(entered(lines) + [f"tolerance {typed(tolerance)}", "save! a", "new", "open a", "finish"])
     percent = sum(amount for _, amount, unit in lines if unit == "%")
     moles = sum(amount for _, amount, unit in lines if unit == "mol")
     gap = percent - 100 * BILLION
@@ -101,3 +105,99 @@ assert console(["isob 1 mol", "finish", "remove 1"] * 10_000).returncode == 0
 stopped = console(["isob 1 mol", "remove 1"] * 100_000 + ["finish", "show"])
 assert stopped.stderr.endswith("\nerror: stopped at input line 200001\n"), stopped.stderr
 assert console(["x" * 1_000_000 + " 5%"]).stderr.startswith("error: no component matches")
+
+
+def mixture(base, added, share):
+    """Returns each component's billionths of a percent. The share is in billionths too."""
+    base_total, added_total = (sum(amount for _, amount, _ in lines) for lines in (base, added))
+    exact = {name: amount * added_total * (100 * BILLION - share) for name, amount, _ in base}
+    for name, amount, _ in added:
+        exact[name] = exact.get(name, 0) + amount * base_total * share
+
+    whole = base_total * added_total
+    amounts = {name: exact[name] // whole for name in exact}
+    by_loss = sorted(exact, key=lambda name: -(exact[name] % whole))
+    for name in by_loss[: 100 * BILLION - sum(amounts.values())]:
+        amounts[name] += 1
+    return amounts
+
+
+def percent_in(text):
+    return Fraction(text.split("%")[0]) * BILLION
+
+
+def mix(base, added, dose):
+    """Returns the error, or else the share and each line, in billionths of a percent."""
+    start = entered(added) + ["tolerance 2", "save! b", "new", "tolerance 2"] + entered(base)
+    began = os.times().children_user
+    result = console(start + [f"mix sheet b {dose}"])
+    assert os.times().children_user - began < 10, "the longest search should take about 2 s"
+    if result.returncode != 0:
+        return result.stderr.splitlines()[0]
+
+    share, *lines, total = result.stdout.split("mixed in ")[1].splitlines()
+    assert total == "total 100%, tolerance 2%", result
+    listed = rows("\n".join(line.strip() for line in lines))
+    return percent_in(share), [(name, percent_in(amount)) for _, name, amount in listed]
+
+
+def random_gas(rng, most_lines):
+    names = rng.sample(sorted(CATALOG), rng.randint(1, most_lines))
+    if rng.random() < 0.3:
+        total = rng.randint(98 * BILLION, 102 * BILLION)
+        cuts = [0] + sorted(rng.randint(0, total) for _ in names[1:]) + [total]
+        return [(name, cuts[i + 1] - cuts[i], "%") for i, name in enumerate(names)]
+
+    largest = rng.choice([2, 10**10, LARGEST])  # Small amounts make ties and zeros.
+    return [(name, rng.randint(i == 0, largest), "mol") for i, name in enumerate(names)]
+
+
+for _ in range(200):
+    base, added = random_gas(rng, 30), random_gas(rng, 30)
+    share = rng.choice([0, 1, 50 * BILLION, 100 * BILLION] + [rng.randint(0, 100 * BILLION)] * 4)
+    assert mix(base, added, f"{typed(share)}%") == (share, list(mixture(base, added, share).items()))
+
+MASSES = {name: int(mass * 10**6) for name, (mass, _) in CATALOG.items()}
+HEATS = {name: int(heat * 10**3) for name, (_, heat) in CATALOG.items()}
+
+
+def rounded_mean(amounts, column, divisor):
+    """This keeps to whole numbers, since Fractions are too slow for every step of a search."""
+    top = sum(amount * column[name] for name, amount in amounts.items()) * divisor.denominator
+    bottom = 100 * BILLION * divisor.numerator
+    return (2 * top + bottom) // (2 * bottom)
+
+
+def printed(figure, amounts):
+    """Returns the figure as finish prints it."""
+    heat = rounded_mean(amounts, HEATS, LITERS_PER_MOLE)
+    density = rounded_mean(amounts, MASSES, 10 * AIR)
+    if figure == "density":
+        return f"{density // 10**5}.{density % 10**5:05}"
+    units = heat if figure == "heating" else (math.isqrt(4 * heat**2 * 10**5 // density) + 1) // 2
+    return f"{units // 1000}.{units % 1000:03}"
+
+
+def check_targets(base, added, figure):
+    texts = [printed(figure, mixture(base, added, step * 10**6)) for step in range(100_001)]
+    values = [int(Decimal(text) * BILLION) for text in texts]
+    low, high = min(values), max(values)
+    for target in [low, high, max(low - 1, 0), high + 1, rng.randint(low, high)]:
+        answer = mix(base, added, f"to {figure} {typed(target)}")
+        if low <= target <= high:
+            side = values[0] - target
+            share = next(i for i, value in enumerate(values) if (value - target) * side <= 0) * 10**6
+            assert answer == (share, list(mixture(base, added, share).items())), (target, answer)
+        else:
+            step = values.index(low if target < low else high)
+            nearest = f"the nearest is {texts[step]}, at {step / 1000:g}%"
+            assert answer == f"error: no share of sheet b reaches that; {nearest}", (nearest, answer)
+
+
+check_targets(random_gas(rng, 4), random_gas(rng, 4), "heating")
+check_targets(random_gas(rng, 4), random_gas(rng, 4), "density")
+
+# The longest searches: every component in both gases, at the largest amounts.
+heavy = [(name, LARGEST - i * 10**17, "mol") for i, name in enumerate(CATALOG)]
+light = [(name, LARGEST - i * 10**17, "mol") for i, name in enumerate(reversed(CATALOG))]
+check_targets(heavy, light, "wobbe")
