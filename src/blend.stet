@@ -16,12 +16,28 @@ pub type Blend { pub readonly parts: List<Part>, pub readonly whole: i128 }
   claim @whole > 0 and @parts.sum(part => part.weight) == @whole
   claim every part in @parts { part.weight >= 0 }
 
+  // No component has two parts.
+  claim @parts.all_distinct(part => part.component)
+
 pub fn Blend.pure(component: Component) -> Blend {
+  claim result.parts == [Part { component, weight: 1 }]
+
   Blend { parts: [Part { component, weight: 1 }], whole: 1 }
+}
+
+pub spec fn weight_in(parts: [Part], component: Component) -> Int {
+  parts.sum(part => if part.component == component { part.weight } else { 0 })
 }
 
 // This is zero if the blend doesn't have the component.
 pub fn Blend.weight_of(self, component: Component) -> i128 {
+  claim result == weight_in(@parts, component) and result >= 0
+
+  proof sum_le(
+    @parts,
+    part => if part.component == component { part.weight } else { 0 },
+    part => part.weight,
+  )
   @parts.sum(part => if part.component == component { part.weight } else { 0 })
 }
 

@@ -2,12 +2,12 @@ import ./blend { normalize }
 import ./samples { moles, percent, sheet_of }
 
 fn mixed(base: [Line], added: [Line], share: Percent) -> List<Line> {
-  Mixer(normalize(sheet_of(base)), normalize(sheet_of(added))).mix(share, 0.01).lines
+  Mixer(normalize(sheet_of(base)), normalize(sheet_of(added)), 0.01).mix(share).lines
 }
 
 test "a pure gas takes its share, and the rest keep their proportions" {
   base = normalize(sheet_of([percent(:methane, 90), percent(:ethane, 10)]))
-  sheet = Mixer(base, Blend.pure(:hydrogen)).mix(20, 0.5)
+  sheet = Mixer(base, Blend.pure(:hydrogen), 0.5).mix(20)
   expect sheet.lines == [percent(:methane, 72), percent(:ethane, 8), percent(:hydrogen, 20)]
   expect sheet.tolerance == 0.5
 }

@@ -309,7 +309,7 @@ fn Session.put(edit self, place: Place, line: Line) {
 }
 
 fn Session.mix(edit self, added: Blend, title: Str, dose: Dose) {
-  mixer = Mixer(blend.normalize(@sheet), added)
+  mixer = Mixer(blend.normalize(@sheet), added, @sheet.tolerance)
   share = match dose {
     :share(given) => given
     :target(target) => targets.find_share(mixer, target) catch OutOfReach(nearest) {
@@ -317,7 +317,7 @@ fn Session.mix(edit self, added: Blend, title: Str, dose: Dose) {
     }
   }
 
-  mixed = mixer.mix(share, @sheet.tolerance)
+  mixed = mixer.mix(share)
   @before_mix = replace(edit @sheet, mixed)
   Console.print("mixed in {report.percent_text(share.units)} {title}")
   Console.print(report.sheet_text(@sheet))

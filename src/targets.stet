@@ -35,7 +35,7 @@ fn share_at(step: Step) -> Percent { Percent.units(step * 1_000_000) }
 
 // These come from the rounded sheet, as they would for "finish".
 fn figures_at(mixer: Mixer, step: Step) -> Properties {
-  Properties.of(blend.normalize(mixer.mix(share_at(step), 0)))
+  Properties.of(blend.normalize(mixer.mix(share_at(step))))
 }
 
 // How far the printed figure is above the target, in billionths.

@@ -2,7 +2,7 @@ import ./blend { Blend }
 import ./catalog { Component }
 
 fn share_in_methane(added: Component, figure: Figure, value: Amount) -> Percent {
-  find_share(Mixer(Blend.pure(:methane), Blend.pure(added)), Target { figure, value })
+  find_share(Mixer(Blend.pure(:methane), Blend.pure(added), 0), Target { figure, value })
 }
 
 test "a figure that's already on target takes nothing" {
