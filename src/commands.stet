@@ -109,6 +109,10 @@ fn parse_line(line: Str) -> Command {
     word.equals_no_case_ascii("remove") and parsed_int(arguments) == number
   }
 
+  claim if succeeds and result is :mix(gas, dose) {
+    word.equals_no_case_ascii("mix") and is_mix(arguments, gas, dose)
+  }
+
   claim if succeeds and result is :tolerance(percent) {
     word.equals_no_case_ascii("tolerance")
       and Number.read(arguments.trim_suffix("%").trim_end()) == percent
@@ -139,6 +143,7 @@ fn parse_line(line: Str) -> Command {
 
   // No other word discards the sheet.
   claim if succeeds and result is :new { word.equals_no_case_ascii("new") }
+  claim if succeeds and result is :unmix { word.equals_no_case_ascii("unmix") }
   claim if succeeds and result is :quit { word.equals_no_case_ascii("quit") }
 
   if line.is_empty() { return :blank }
@@ -213,7 +218,38 @@ fn parse_bare_line(line: Str) -> Command {
   :add(name, share)
 }
 
+// Whether the text names the gas, and then has the share in percent, or the figure and its target.
+spec fn is_mix(text: Str, gas: Gas, dose: Dose) -> Bool {
+  match dose {
+    :share(percent) => {
+      (:percent, unit_size) = unit_at_end(text.lower_ascii()) else return false
+      (name, some(digits)) =
+        text[..text.size - unit_size].trim_end().cut_last(' ') else return false
+      is_gas(name, gas)
+        and Number.read(digits) == percent
+        and (gas is :sheet(_) or Number.read(name.cut_last(' ').1 else name) is none)
+    }
+    :target(target) => {
+      (before_number, some(digits)) = text.cut_last(' ') else return false
+      (before_figure, some(word)) = before_number.cut_last(' ') else return false
+      is_gas(before_figure.cut_last(' ').0, gas)
+        and word.lower_ascii() == target.figure.name
+        and Number.read(digits) == target.value
+    }
+  }
+}
+
+spec fn is_gas(text: Str, gas: Gas) -> Bool {
+  match gas {
+    :component(name) => name == text
+    :sheet(name) =>
+      text.cut(' ') is (first, some(rest)) and first.equals_no_case_ascii("sheet") and name == rest
+  }
+}
+
 fn parse_mix(text: Str) -> Command {
+  claim if succeeds { result is :mix(gas, dose) and is_mix(text, gas, dose) }
+
   if split_target(text) is some((name, target)) { return :mix(parse_gas(name), :target(target)) }
 
   (some(name), share, digits) =

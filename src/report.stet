@@ -128,7 +128,23 @@ fn gap_text(gap: Gap) -> Text {
   "{sum} ({percent_text(gap.abs())} {if gap < 0 { "short of" } else { "over" }} 100%)"
 }
 
+spec fn figure_digits(figure: Figure, figures: Properties) -> [u8] {
+  match figure {
+    :wobbe => fixed_point_text(figures.wobbe_index.units, 3)
+    :heating => fixed_point_text(figures.heating_value.units, 3)
+    :density => fixed_point_text(figures.relative_density.units, 5)
+  }
+}
+
 pub fn out_of_reach_text(gas: Str, figure: Figure, nearest: OutOfReach) -> Text {
+  claim result
+    == "no share of "
+      + gas
+      + " reaches that; the nearest is "
+      + figure_digits(figure, nearest.figures)
+      + ", at "
+      + in_percent(nearest.share.units)
+
   printed = match figure {
     :wobbe => "{nearest.figures.wobbe_index}"
     :heating => "{nearest.figures.heating_value}"

@@ -5,7 +5,7 @@ import ./blend { Blend }
 import ./catalog { Component }
 import ./commands { Command, Dose, SyntaxError }
 import ./lookup
-import ./mixing { Mixer }
+import ./mixing { Mixer, is_mixture }
 import ./report
 import ./sheet { EditError, Line, Share, Sheet }
 import ./storage
@@ -47,6 +47,7 @@ pub fn Session.enter(edit self, typed: Str) {
     @sheet == old @sheet and @saved == old @saved and @has_quit == old @has_quit
   }
 
+  claim if io.print_error.calls.size > dropped { @before_mix == old @before_mix }
   claim @has_refused == (io.print_error called)
 
   // What runs is what was typed, on the sheet as it stands.
@@ -65,6 +66,25 @@ pub fn Session.enter(edit self, typed: Str) {
       and commands.parse(typed) returns command
       and io.print_error.calls.size == dropped {
     is_change_by(command, old @sheet, self)
+  }
+
+  // "unmix" brings back the lines from just before the last mix, once. It can't lose other work,
+  // since any other change to the lines forgets them.
+  claim if @before_mix != old @before_mix or @sheet.lines != old @sheet.lines {
+    if Session.mix returned _ { @before_mix == old @sheet } else { @before_mix is none }
+  }
+
+  claim if Session.unmix returned _ {
+    old @before_mix is some(earlier) and @sheet.lines == earlier.lines and @before_mix is none
+  }
+
+  // A saved sheet is mixed in as its file has it.
+  claim every storage.open(opened) returned saved {
+    if commands.parse(typed) is :mix(gas, dose) and io.print_error.calls.size == dropped {
+      gas == :sheet(opened)
+        and blend.normalize(saved.sheet) returns added
+        and is_mixed(old @sheet, @sheet, added, dose)
+    }
   }
 
   // The session remembers the file that it last read or wrote, and the sheet is the one it opened.
@@ -210,6 +230,9 @@ fn Session.run(edit self, command: Command) {
     any storage.open(opened) returned saved { opened == name and @sheet == saved.sheet }
   }
 
+  claim if succeeds and command is :mix(:sheet(_), _) { storage.open returned _ }
+  claim if succeeds and command is :unmix { Session.unmix returned _ }
+
   // A save that's accepted has been written.
   claim if succeeds and command is :save(_, _) {
     storage.save returned _ or storage.overwrite returned _
@@ -282,6 +305,9 @@ fn Session.apply_named(edit self, purpose: Purpose, name: Str) {
 }
 
 fn Session.apply(edit self, purpose: Purpose, component: Component) {
+  claim if succeeds { is_applied(old @sheet, @sheet, purpose, component) }
+  claim if fails { @sheet == old @sheet and @before_mix == old @before_mix }
+
   match purpose {
     :put(place, share) => @put(place, Line { component, share })
     :mix(dose) => @mix(Blend.pure(component), component.title, dose)
@@ -309,6 +335,12 @@ fn Session.put(edit self, place: Place, line: Line) {
 }
 
 fn Session.mix(edit self, added: Blend, title: Str, dose: Dose) {
+  claim if succeeds {
+    is_mixed(old @sheet, @sheet, added, dose) and @before_mix == old @sheet
+  }
+
+  claim if fails { @sheet == old @sheet and @before_mix == old @before_mix }
+
   mixer = Mixer(blend.normalize(@sheet), added, @sheet.tolerance)
   share = match dose {
     :share(given) => given
@@ -324,6 +356,13 @@ fn Session.mix(edit self, added: Blend, title: Str, dose: Dose) {
 }
 
 fn Session.unmix(edit self) {
+  claim @before_mix is none and @sheet.tolerance == old @sheet.tolerance
+  claim if old @before_mix is some(earlier) {
+    succeeds and @sheet.lines == earlier.lines
+  } else {
+    fails and @sheet == old @sheet
+  }
+
   var earlier = @before_mix.take() else fail Refused { message: "there's no mix to take back" }
   earlier.tolerance = @sheet.tolerance
   @sheet = earlier
@@ -385,8 +424,8 @@ fn edit_error_text(mistake: EditError) -> Text {
   }
 }
 
-// Whether the command has made its own change to the sheet, and no other. What "open" brings back
-// depends on the file, so it has claims of its own.
+// Whether the command has made its own change to the sheet, and no other. What "open", "unmix" or a
+// mix of a saved sheet brings in depends on more than the sheet, so those have claims of their own.
 spec fn is_change_by(command: Command, was: Sheet, now: Session) -> Bool {
   match command {
     :add(name, share) => is_applied_or_asked(was, now, :put(:end, share), name, lookup.find(name))
@@ -418,7 +457,21 @@ spec fn is_choice(number: Int, question: Question?, was: Sheet, now: Sheet) -> B
 spec fn is_applied(was: Sheet, now: Sheet, purpose: Purpose, component: Component) -> Bool {
   match purpose {
     :put(place, share) => is_put(was, now, place, component, share)
-    :mix(_) => now.tolerance == was.tolerance
+    :mix(dose) => is_mixed(was, now, Blend.pure(component), dose)
+  }
+}
+
+// Whether "finish" accepts `was`, and `now` is that with the share that was given or found mixed
+// in.
+spec fn is_mixed(was: Sheet, now: Sheet, added: Blend, dose: Dose) -> Bool {
+  opaque
+
+  now.tolerance == was.tolerance and blend.normalize(was) returns base and match dose {
+    :share(share) => is_mixture(now.lines, base, added, share.units)
+    :target(target) => Mixer(base, added, was.tolerance) returns _
+      and targets.find_share(Mixer(base, added, was.tolerance), target) returns share
+      and Mixer(base, added, was.tolerance).mix(share) returns mixed
+      and now == mixed
   }
 }
 
