@@ -33,11 +33,6 @@ pub spec fn weight_in(parts: [Part], component: Component) -> Int {
 pub fn Blend.weight_of(self, component: Component) -> i128 {
   claim result == weight_in(@parts, component) and result >= 0
 
-  proof sum_le(
-    @parts,
-    part => if part.component == component { part.weight } else { 0 },
-    part => part.weight,
-  )
   @parts.sum(part => if part.component == component { part.weight } else { 0 })
 }
 

@@ -314,6 +314,8 @@ fn refuse_two_numbers(name: Str, digits: Str) {
 
 // Returns the name, which may end in a number, then the share, and then its amount as it was typed.
 fn split_entry(text: Str) -> (Text?, Share, Text) {
+  claim if succeeds { Number.read(result.2) == result.1.amount }
+
   (spelling, unit) = unit_spellings.first_where(((ending, _)) => {
     text.lower_ascii().ends_with(ending)
   }) else fail SyntaxError.no_unit

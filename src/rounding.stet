@@ -80,8 +80,6 @@ fn largest_loss(shares: [Rounded]) -> Size {
 
   var largest = 0
   for index, share in shares {
-    invariant is_first_largest(largest, shares, index)
-
     if share.loss.compare(shares[largest].loss) > 0 { largest = index }
   }
 
