@@ -68,7 +68,8 @@
 - A target is tried in steps of 0.001%, on the figure that `finish` would print for the rounded sheet.
   "Past" is the far side from the figure at 0%. A target with more decimals than that figure isn't
   rounded. If no step reaches it, the error has the nearest figure and the first step that gives it.
-- A search takes a few seconds at most, on any sheets.
+- A search takes a few seconds at most, on any sheets. At a terminal that edits lines, Ctrl-C neither
+  stops it nor ends the console.
 - A `mix` that ends with a unit is by share, so `mix sheet a to wobbe 5%` looks for a sheet named
   "a to wobbe". A share that's negative or has too many decimals is refused as in a new line.
 - `unmix` brings back the lines from before the last mix, once, and leaves the tolerance alone. Adding,

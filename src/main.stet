@@ -6,6 +6,7 @@ must only panic explicitly
 import cli
 import io
 import screen_io
+import sockets
 import system
 import terminal
 import extra/prompt
@@ -42,7 +43,8 @@ fn read_edited_lines(edit session: Session, keyboard: Keyboard?) {
     }))
 
     match answer {
-      :text(typed) => session.enter_lines(typed)
+      // Outside the editor, Ctrl-C is a signal. During a search, that would lose the unsaved sheet.
+      :text(typed) => sockets.ignore_signals([:int], () => session.enter_lines(typed))
       // Like an empty line, Ctrl-C backs out of a question or a warning.
       :interrupted => session.enter("")
       :eof => session.enter("quit")

@@ -4,6 +4,7 @@ import itertools
 import os
 import pty
 import select
+import time
 
 CTRL_C, CTRL_D = "\x03", "\x04"
 PROMPT = b"\x1b[?2004h"  # The line editor turns on bracketed paste whenever it takes the keys.
@@ -72,3 +73,18 @@ KEYS = [CTRL_D, "quit\r", "new\r", "\r", "show\r", "iso 1%\r", "1\r"]
 for term, keys in [("xterm", KEYS + [CTRL_C]), ("dumb", KEYS)]:
     for presses in itertools.product(keys, repeat=3):
         assert outcome(term, presses) == expected(presses), (term, presses)
+
+# A search is long enough for Ctrl-C to arrive while the line editor isn't reading keys.
+pid, terminal = pty.fork()
+if pid == 0:
+    os.execve(os.environ["PROGRAM"], ["blend"], {**os.environ, "TERM": "xterm"})
+for keys in [f"{name} 1 mol\r" for name in "c1 c2 c3 c6 c7 c8 c9 c10 n2 co2 he ar".split()]:
+    assert read_until(terminal, PROMPT)
+    os.write(terminal, keys.encode())
+assert read_until(terminal, PROMPT)
+os.write(terminal, b"mix h2 to wobbe 1\r")
+time.sleep(0.15)
+os.write(terminal, CTRL_C.encode())
+assert type_and_save(terminal, True, []), "Ctrl-C during a search lost the sheet"
+os.close(terminal)
+os.waitpid(pid, 0)
