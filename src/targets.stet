@@ -102,6 +102,12 @@ fn figures_at(mixer: Mixer, share: Percent) -> Properties {
   // "finish" accepts every mixture, whatever its tolerance.
   claim succeeds
 
+  // The search's claims name this function, so it's tied to what the claims on "finish" name.
+  claim succeeds
+    and mixer.mix(share) returns sheet
+    and blend.normalize(sheet) returns mixture
+    and result == Properties.of(mixture)
+
   Properties.of(blend.normalize(mixer.mix(share)))
 }
 
