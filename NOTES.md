@@ -22,6 +22,8 @@
     exact mixture's.
 11. After a mix to a target, `finish` prints the target or a figure past it, and no smaller step would
     have.
+12. The three shares that a C6+ line adds are exactly 60%, 30% and 10% of the share that I typed, in
+    its unit.
 
 ## Other rules
 - A new sheet's tolerance is 0.01%. It can be from 0 to below 100%, and a gap equal to it passes.
@@ -55,6 +57,16 @@
   left out" if any of its lines weren't run. A paste of one line counts as typed.
 - On a terminal that can't edit lines (`TERM=dumb`), Ctrl-C ends the console with no warning.
 - History lasts for one sitting.
+
+## C6+
+- Its names are `C6+`, `C6 plus`, `hexanes+` and `hexanes plus`, and only whole. Case, spaces and hyphens
+  are ignored. `catalog` and Tab don't know them.
+- It adds all three lines or none. If the sheet already has n-hexane, n-heptane or n-octane, it's
+  refused as a new line of the first of those would be, and the shares aren't merged.
+- A share whose ninth decimal isn't zero is refused, before any complaint about a repeated component.
+  One that no line could have, as with a tenth decimal, gets any new line's error.
+- `edit` and `mix` refuse it where they'd look a component up, so their other errors come first.
+  `mix sheet c6+ 5%` still means a saved sheet.
 
 ## Mixing
 - Both gases are normalized first, so `finish` has to accept each by its own tolerance. A mistake in
