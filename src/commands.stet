@@ -198,6 +198,7 @@ pub fn help_text() -> Text {
 
   unicode.format_table(rows, [])
     + "A NAME may be partial, as in \"isob\" or \"co2\". A SHARE is like \"90%\" or \"2.5 mol\"."
+    + "\nA new line of \"C6+\" is split into 60% n-hexane, 30% n-heptane and 10% n-octane."
     + "\nA GAS is a NAME, or \"sheet SHEET\" for a saved sheet."
     + "\nA TARGET is like \"wobbe 51.4\", \"heating 39.5\" or \"density 0.6\"."
 }

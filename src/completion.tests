@@ -25,4 +25,9 @@ test "names are completed after the commands that take one" {
   expect completed(each("edit 2", "save meth", "methane 90%")) == []
 }
 
+test "C6+ isn't offered" {
+  expect completed(each("c6", "hexane")) == ["n-hexane"]
+  expect completed(each("c6+", "hexanes")) == []
+}
+
 test "a completion starts between characters" (before: Text) { _ = completed(before) }

@@ -86,6 +86,11 @@ spec fn is_only_meaning(meant: Component, typed: Str) -> Bool {
     }
 }
 
+// C6+ isn't in the catalog, so no part of its names stands for it, and a search doesn't offer it.
+pub fn is_c6_plus(typed: Str) -> Bool {
+  key(typed) is "c6+" | "c6plus" | "hexanes+" | "hexanesplus"
+}
+
 // Returns the components that have the typed letters in order, closest first.
 pub fn search(typed: Str) -> List<Component> {
   query = fuzzy.query(key(typed))

@@ -54,6 +54,23 @@ test "whatever has a name's start is offered that component" {
   }
 }
 
+const c6_plus_names: List<Text> = ["C6+", "C6 plus", "hexanes+", "hexanes plus"]
+
+test "C6+ has four names, which no component resembles" {
+  name = each(c6_plus_names)
+  typed = each(name, name.upper_ascii(), name.replace(" ", ""), name.replace("6", " - 6-"))
+  expect is_c6_plus(typed) and find(typed) == :unknown
+}
+
+test "only a whole name is C6+" {
+  name = each(c6_plus_names)
+  for size in 0..name.size {
+    expect not is_c6_plus(name[..size]) and not is_c6_plus(name.last_bytes(size))
+  }
+
+  expect not is_c6_plus(each("n{name}", "{name}+", "c7+", "hexane+", "hexane plus"))
+}
+
 // What a gas engineer would call each component, written out apart from the program's tables.
 table Known | component: Component | names: Str                         | symbols: Str {
   ch4       | :methane             | "methane"                          | "ch4 c1"

@@ -130,19 +130,21 @@ test "an unanswered question is reported, and only a typed command still runs" w
   })
 }
 
-table Mistake | typed: Str      | message: Str {
-  twice       | "ch4 5%"        | "methane is already on line 1; change it with \"edit 1 SHARE\""
-  unknown     | "xenon 5%"      | "no component matches \"xenon\"; \"catalog\" lists them all"
-  no_line     | "edit 2 iso 5%" | "there's no line 2"
-  no_unit     | "ethane 5"      | "a share ends with its unit, as in \"90%\" or \"2.5 mol\""
-  not_in_list | "catalog xenon" | "no component matches \"xenon\"; \"catalog\" lists them all"
-  tolerance   | "tolerance 100" | "a tolerance is at least 0% and below 100%, with up to 9 decimals"
-  usage       | "remove one"    | "expected \"remove LINE\""
-  mix_share   | "mix h2 1 mol"  | "a mix takes a share from 0% to 100%"
-  mix_usage   | "mix h2"        | `expected "mix GAS PERCENT" or "mix GAS to wobbe|heating|density NUMBER"`
-  no_mix      | "UNMIX"         | "there's no mix to take back"
-  no_sheet    | "open a"        | "there's no sheet named \"a\"; \"sheets\" lists them"
-  outside     | "save ../a"     | "a sheet's name can't have a slash, since it's kept in this folder"
+table Mistake | typed: Str         | message: Str {
+  twice       | "ch4 5%"           | "methane is already on line 1; change it with \"edit 1 SHARE\""
+  unknown     | "xenon 5%"         | "no component matches \"xenon\"; \"catalog\" lists them all"
+  c6_decimals | "c6+ 0.000000001%" | "a C6+ share can have up to 8 decimals"
+  c6_in_list  | "catalog c6+"      | "no component matches \"c6+\"; \"catalog\" lists them all"
+  no_line     | "edit 2 iso 5%"    | "there's no line 2"
+  no_unit     | "ethane 5"         | "a share ends with its unit, as in \"90%\" or \"2.5 mol\""
+  not_in_list | "catalog xenon"    | "no component matches \"xenon\"; \"catalog\" lists them all"
+  tolerance   | "tolerance 100"    | "a tolerance is at least 0% and below 100%, with up to 9 decimals"
+  usage       | "remove one"       | "expected \"remove LINE\""
+  mix_share   | "mix h2 1 mol"     | "a mix takes a share from 0% to 100%"
+  mix_usage   | "mix h2"           | `expected "mix GAS PERCENT" or "mix GAS to wobbe|heating|density NUMBER"`
+  no_mix      | "UNMIX"            | "there's no mix to take back"
+  no_sheet    | "open a"           | "there's no sheet named \"a\"; \"sheets\" lists them"
+  outside     | "save ../a"        | "a sheet's name can't have a slash, since it's kept in this folder"
 }
 
 test "a mistake is named, and leaves the sheet as it was" with scenarios {
@@ -167,6 +169,8 @@ test "catalog, help and quit" with scenarios {
       == ["hydrogen sulfide  H2S      34.080880       562.380"]
     expect piped(["help"]).stdout.contains("edit LINE [NAME] SHARE")
     expect piped(["help"]).stdout.contains("mix GAS to TARGET")
+    expect piped(["help"]).stdout
+      .contains(`"C6+" is split into 60% n-hexane, 30% n-heptane and 10% n-octane`)
     expect piped(["quit", "show"]) == CommandResult {}
     expect run_command("--help").stdout.contains("usage")
     expect run_command("--nonsense", input: "show").exit_code == 2
@@ -965,5 +969,139 @@ test "a target out of reach leaves the sheet, and the mix before it, as they wer
       total 1 mol, tolerance 0.01%
 
       """)
+  })
+}
+
+test "a C6+ line becomes three, each with the total up to there" with scenarios {
+  with_console(() => {
+    result = piped(["c1 95%", "c2 4.95%", "C6+ 0.05%", "finish"])
+    expect result.exit_code == 0 and result.stderr == ""
+    expect result.stdout == """
+      line 1: methane 95% (total 95%)
+      line 2: ethane 4.95% (total 99.95%)
+      line 3: n-hexane 0.03% (total 99.98%)
+      line 4: n-heptane 0.015% (total 99.995%)
+      line 5: n-octane 0.005% (total 100%)
+      Normalized from 100%.
+
+      Component  Mole fraction  Exactly
+      methane         0.950000  19/20
+      ethane          0.049500  99/2000
+      n-hexane        0.000300  3/10000
+      n-heptane       0.000150  3/20000
+      n-octane        0.000050  1/20000
+
+      Gross heating value  39.185 MJ/m³
+      Relative density     0.57915
+      Wobbe index          51.490 MJ/m³
+      (ideal gas, burned and metered at 15 °C and 101.325 kPa)
+
+      """
+  })
+}
+
+test "the lines from a C6+ are saved, removed and edited like any others" with scenarios {
+  with_console(() => {
+    added = piped(["c1 97 mol", "add Hexanes Plus 0.25 moles", "n2 2.75 mol", "save east"])
+    expect added.exit_code == 0 and added.stdout == """
+      line 1: methane 97 mol (total 97 mol)
+      line 2: n-hexane 0.15 mol (total 97.15 mol)
+      line 3: n-heptane 0.075 mol (total 97.225 mol)
+      line 4: n-octane 0.025 mol (total 97.25 mol)
+      line 5: nitrogen 2.75 mol (total 100 mol)
+      saved east
+
+      """
+
+    edited = piped(["open east", "remove 4", "edit 3 0.1 mol", "finish"])
+    expect edited.exit_code == 0 and edited.stdout == """
+      1  methane       97 mol
+      2  n-hexane    0.15 mol
+      3  n-heptane  0.075 mol
+      4  n-octane   0.025 mol
+      5  nitrogen    2.75 mol
+      total 100 mol, tolerance 0.01%
+      removed line 4: n-octane 0.025 mol (total 99.975 mol)
+      line 3: n-heptane 0.1 mol (total 100 mol)
+      Normalized from 100 mol.
+
+      Component  Mole fraction  Exactly
+      methane         0.970000  97/100
+      n-hexane        0.001500  3/2000
+      n-heptane       0.001000  1/1000
+      nitrogen        0.027500  11/400
+
+      Gross heating value  37.045 MJ/m³
+      Relative density     0.57175
+      Wobbe index          48.992 MJ/m³
+      (ideal gas, burned and metered at 15 °C and 101.325 kPa)
+
+      """
+  })
+}
+
+test "C6+ takes zero and the largest share, and other names keep their meaning" with scenarios {
+  with_console(() => {
+    result = piped([
+      "c6-PLUS 0 mol%",
+      "new",
+      "hexanes + 9223372036.8547758 mol",
+      "new",
+      "c6 1%",
+      "new",
+      "hexane 2%",
+      "c7+ 1%",
+    ])
+    expect result.stderr
+      == "error: no component matches \"c7+\"; \"catalog\" lists them all\n" + stopped_at(8)
+    expect result.exit_code == 1 and result.stdout == """
+      line 1: n-hexane 0% (total 0%)
+      line 2: n-heptane 0% (total 0%)
+      line 3: n-octane 0% (total 0%)
+      started an empty sheet
+      line 1: n-hexane 5534023222.11286548 mol (total 5534023222.11286548 mol)
+      line 2: n-heptane 2767011611.05643274 mol (total 8301034833.16929822 mol)
+      line 3: n-octane 922337203.68547758 mol (total 9223372036.8547758 mol)
+      started an empty sheet
+      line 1: n-hexane 1% (total 1%)
+      started an empty sheet
+      line 1: n-hexane 2% (total 2%)
+
+      """
+  })
+}
+
+test "a C6+ share's ninth decimal has to be zero" with scenarios {
+  with_console(() => {
+    result = piped(["c6+ 0.000000010%", "new", "c6+ 0.123456789%"])
+    expect result.stderr == "error: a C6+ share can have up to 8 decimals\n" + stopped_at(3)
+    expect result.exit_code == 1 and result.stdout == """
+      line 1: n-hexane 0.000000006% (total 0.000000006%)
+      line 2: n-heptane 0.000000003% (total 0.000000009%)
+      line 3: n-octane 0.000000001% (total 0.00000001%)
+      started an empty sheet
+
+      """
+  })
+}
+
+test "C6+ adds nothing to a sheet that has one of its three, and unmix still works" with scenarios {
+  name = each("n-hexane", "n-heptane", "n-octane")
+  with_console(() => {
+    start: List<Str> = ["c1 1 mol", "mix {name} 1%"]
+    expect typed(start + ["c6+ 1%", "show", "unmix"]) == CommandResult {
+      stdout: piped(start + ["show", "unmix"]).stdout,
+      stderr: "error: {name} is already on line 2; change it with \"edit 2 SHARE\"\n",
+    }
+  })
+}
+
+test "a refused C6+ names its decimals first, and then its lightest repeat" with scenarios {
+  with_console(() => {
+    expect typed(["c8 1%", "c7 1%", "c6+ 0.000000001%", "c6+ 1%"]).stderr == """
+      error: a C6+ share can have up to 8 decimals
+      error: n-heptane is already on line 2; change it with "edit 2 SHARE"
+
+      """
   })
 }

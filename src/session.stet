@@ -2,6 +2,7 @@
 import io
 import printf
 import ./blend { Blend }
+import ./c6_plus
 import ./catalog { Component }
 import ./commands { Command, Dose, SyntaxError }
 import ./lookup
@@ -240,6 +241,7 @@ fn Session.run(edit self, command: Command) {
 
   match command {
     :blank => {}
+    :add(name, share) if lookup.is_c6_plus(name) => @add_c6_plus(share)
     :add(name, share) => @apply_named(:put(:end, share), name)
     :change(number, name, share) => {
       current = @sheet.line(number).component
@@ -252,7 +254,7 @@ fn Session.run(edit self, command: Command) {
     :remove(number) => {
       removed = @sheet.remove(number)
       @before_mix = none
-      @print_with_total("removed {report.line_text(number, removed)}")
+      Console.print(with_total("removed {report.line_text(number, removed)}", @sheet))
     }
     :mix(gas, dose) => {
       _ = blend.normalize(@sheet)  // This sheet's own error comes before any about the other gas.
@@ -331,7 +333,23 @@ fn Session.put(edit self, place: Place, line: Line) {
   }
 
   @before_mix = none
-  @print_with_total(report.line_text(number, line))
+  Console.print(with_total(report.line_text(number, line), @sheet))
+}
+
+fn Session.add_c6_plus(edit self, share: Share) {
+  lines = c6_plus.split(share)
+    else fail Refused { message: "a C6+ share can have up to 8 decimals" }
+
+  // Any of the three may be a repeat, so nothing is kept or printed until they've all been added.
+  var longer = @sheet, answers = List<Text>()
+  for line in lines {
+    longer.add(line)
+    answers.push(with_total(report.line_text(longer.lines.size, line), longer))
+  }
+
+  @sheet = longer
+  @before_mix = none
+  for answer in answers { Console.print(answer) }
 }
 
 fn Session.mix(edit self, added: Blend, title: Str, dose: Dose) {
@@ -382,15 +400,13 @@ fn Session.save(edit self, given: storage.Name?, overwrites: Bool) {
   Console.print("saved {printf.replace_control_chars(name)}")
 }
 
-fn Session.print_with_total(self, text: Str) {
-  Console.print("{text} (total {report.total_text(@sheet)})")
-}
-
 fn Session.refuse(edit self, message: Str) {
   @has_refused = true
   _ = Stdout.flush()  // This keeps the two streams in order when they go to one file.
   io.print_error("error: {message}")
 }
+
+fn with_total(text: Str, sheet: Sheet) -> Text { "{text} (total {report.total_text(sheet)})" }
 
 fn saved_blend(name: storage.Name) -> Blend {
   sheet = storage.open(name).sheet

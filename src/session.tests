@@ -10,6 +10,7 @@ table Gas   | typed: Str | component: Component {
   methane   | "c1"       | :methane
   butane    | "nc4"      | :n_butane
   isobutane | "isob"     | :isobutane
+  octane    | "c8"       | :n_octane
 }
 
 table Portion | typed: Str | share: Share {
@@ -23,6 +24,7 @@ type Number = Int where 0 <= it <= 3
 type Step =
   | add(Gas, Portion)
   | add_c4(Portion)
+  | add_c6_plus(Portion)
   | answer(Number)
   | change(Number, Gas?, Portion)
   | change_to_c4(Number, Portion)
@@ -42,6 +44,7 @@ fn Step.typed(self) -> Text {
   match self {
     :add(gas, portion) => "{gas.typed} {portion.typed}"
     :add_c4(portion) => "c4 {portion.typed}"
+    :add_c6_plus(portion) => "c6+ {portion.typed}"
     :answer(number) => "{number}"
     :change(number, gas, portion) => "edit {number} {gas?.typed else ""} {portion.typed}"
     :change_to_c4(number, portion) => "edit {number} c4 {portion.typed}"
@@ -104,6 +107,7 @@ fn Model.run(edit self, step: Step, edit files: Map<File, Page>) -> Bool {
   match step {
     :add(gas, portion) => return @put(none, gas.component, portion.share)
     :add_c4(portion) => @waiting = :line(none, portion.share)
+    :add_c6_plus(portion) => return @add_c6_plus(portion.share)
     :answer(choice) => {
       if choice is not 1 | 2 { return false }
       chosen: Component = if choice == 1 { :n_butane } else { :isobutane }
@@ -161,6 +165,17 @@ fn Model.put(edit self, number: Int?, component: Component, share: Share) -> Boo
   line = Line { component, share }
   if number is some(existing) { @page.lines[existing - 1] = line } else { @page.lines.push(line) }
   @unmixed = none
+  true
+}
+
+fn Model.add_c6_plus(edit self, share: Share) -> Bool {
+  parts: List<(Component, Int)> = [(:n_hexane, 60), (:n_heptane, 30), (:n_octane, 10)]
+  if @page.lines.any(line => parts.any(part => part.0 == line.component)) { return false }
+  for (component, hundredths) in parts {
+    amount = Amount.units(share.amount.units * hundredths / 100)
+    expect @put(none, component, Share { amount, unit: share.unit })
+  }
+
   true
 }
 
@@ -241,6 +256,7 @@ test "they agree after any two steps on a sheet that both have opened" {
 
 const mixing_steps: List<Step> = [
   :add(:methane, :moles),
+  :add_c6_plus(:half),
   :change(1, none, :half),
   :change(0, none, :half),
   :mix(:butane),
