@@ -1105,3 +1105,42 @@ test "a refused C6+ names its decimals first, and then its lightest repeat" with
       """
   })
 }
+
+const only_new_lines = "error: C6+ is three components, so it can only be added as new lines\n"
+
+test "a line can't be edited to C6+" with scenarios {
+  line = each("edit 2 c6+ 1%", "edit 2 Hexanes+ 0.123456789%")
+  with_console(() => {
+    expect piped(["c1 99%", "c3 1%", line, "finish"]) == CommandResult {
+      exit_code: 1,
+      stdout: "line 1: methane 99% (total 99%)\nline 2: propane 1% (total 100%)\n",
+      stderr: only_new_lines + stopped_at(3),
+    }
+  })
+}
+
+test "C6+ can't be mixed in" with scenarios {
+  line = each("mix hexanes plus to wobbe 52", "mix C6 plus 5%")
+  with_console(() => {
+    expect piped(["c1 100%", line]) == CommandResult {
+      exit_code: 1,
+      stdout: "line 1: methane 100% (total 100%)\n",
+      stderr: only_new_lines + stopped_at(2),
+    }
+  })
+}
+
+test "an edit or a mix of C6+ names its other mistakes first" with scenarios {
+  line = each("edit 2 GAS 1%", "edit 1 GAS 1", "mix GAS 5%", "mix GAS 101%")
+  with_console(() => {
+    expect piped(["c1 99%", line.replace("GAS", "c6+")])
+      == piped(["c1 99%", line.replace("GAS", "argon")])
+  })
+}
+
+test "a sheet that's saved as c6+ can be mixed in" with scenarios {
+  with_console(() => {
+    result = piped(["c6+ 100%", "save c6+", "new", "c1 100%", "mix sheet c6+ 1%"])
+    expect result.exit_code == 0 and result.stdout.contains("mixed in 1% sheet c6+\n")
+  })
+}

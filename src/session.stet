@@ -302,6 +302,9 @@ fn Session.apply_named(edit self, purpose: Purpose, name: Str) {
       Console.print(report.candidates_text(name, candidates))
       @question = Question { purpose, name, candidates }
     }
+    :unknown if lookup.is_c6_plus(name) => {
+      fail Refused { message: "C6+ is three components, so it can only be added as new lines" }
+    }
     :unknown => fail no_match(name)
   }
 }
