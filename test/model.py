@@ -107,6 +107,26 @@ assert stopped.stderr.endswith("\nerror: stopped at input line 200001\n"), stopp
 assert console(["x" * 1_000_000 + " 5%"]).stderr.startswith("error: no component matches")
 
 
+def check_c6_plus(names, amount, unit):
+    """Adds C6+ to a sheet that has the largest amount of each of the named components."""
+    start = [(name, LARGEST, unit) for name in names]
+    parts = [(name, amount * percent // 100, unit) for name, percent in C6_PLUS.items()]
+    result = console(entered(start + [("C6+", amount, unit)]) + ["show"])
+    if amount % 10 or any(name in C6_PLUS for name in names):
+        assert result.returncode == 1 and result.stdout == console(entered(start)).stdout, result
+    else:
+        by_hand = console(entered(start + parts) + ["show"])
+        assert result.returncode == 0 and result.stdout == by_hand.stdout, result
+
+
+C6_PLUS = {"n-hexane": 60, "n-heptane": 30, "n-octane": 10}
+for unit in ["%", "mol"]:
+    for amount in [0, 1, 10, LARGEST - LARGEST % 10, LARGEST]:
+        check_c6_plus([name for name in CATALOG if name not in C6_PLUS], amount, unit)
+    for at, name in enumerate(CATALOG):
+        check_c6_plus([name], 10 * 3**at, unit)
+
+
 def mixture(base, added, share):
     """Returns each component's billionths of a percent. The share is in billionths too."""
     base_total, added_total = (sum(amount for _, amount, _ in lines) for lines in (base, added))
