@@ -340,6 +340,18 @@ fn Session.put(edit self, place: Place, line: Line) {
 }
 
 fn Session.add_c6_plus(edit self, share: Share) {
+  // It's refused just for a ninth decimal or a repeated component, and then no line of it is added.
+  claim fails
+    == (share.amount.units % 10 != 0
+      or (old @sheet).lines.any(line => line.component is :n_hexane | :n_heptane | :n_octane))
+  claim if succeeds {
+    is_c6_plus_added(old @sheet, @sheet, share) and @before_mix is none
+  }
+
+  claim if fails {
+    @sheet == old @sheet and @before_mix == old @before_mix and Console.print never called
+  }
+
   lines = c6_plus.split(share)
     else fail Refused { message: "a C6+ share can have up to 8 decimals" }
 
@@ -447,6 +459,7 @@ fn edit_error_text(mistake: EditError) -> Text {
 // mix of a saved sheet brings in depends on more than the sheet, so those have claims of their own.
 spec fn is_change_by(command: Command, was: Sheet, now: Session) -> Bool {
   match command {
+    :add(name, share) if lookup.is_c6_plus(name) => is_c6_plus_added(was, now.sheet, share)
     :add(name, share) => is_applied_or_asked(was, now, :put(:end, share), name, lookup.find(name))
     :change(number, some(name), share) =>
       is_applied_or_asked(was, now, :put(:line(number), share), name, lookup.find(name))
@@ -502,6 +515,14 @@ spec fn is_put(was: Sheet, now: Sheet, place: Place, component: Component, share
     :line(number) =>
       1 <= number <= was.lines.size and now.lines == was.lines.with_item_at(number - 1, line)
   }
+}
+
+// Whether `now` is `was` with the share's three lines at its end, and no other change.
+spec fn is_c6_plus_added(was: Sheet, now: Sheet, share: Share) -> Bool {
+  now.tolerance == was.tolerance
+    and now.lines.size == was.lines.size + 3
+    and now.lines[..was.lines.size] == was.lines
+    and c6_plus.is_split(now.lines[was.lines.size..], share)
 }
 
 // Whether a component was used as the line asked if its name was sure, and otherwise asked about.
