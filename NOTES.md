@@ -65,6 +65,7 @@
   refused as a new line of the first of those would be, and the shares aren't merged.
 - A share whose ninth decimal isn't zero is refused, before any complaint about a repeated component.
   One that no line could have, as with a tenth decimal, gets any new line's error.
+- A plus that touches the amount is its sign, so `c6 +1%` is n-hexane alone.
 - `edit` and `mix` refuse it where they'd look a component up, so their other errors come first.
   `mix sheet c6+ 5%` still means a saved sheet.
 
