@@ -1,5 +1,45 @@
 # Reviews
 
+## 2027-01-07, at b9fbe27
+
+A second look, at what the review below left out. I found one small bug, which loses no data and gives
+no wrong figure. That review's six cases are still open.
+
+### Bug
+1. **A sheet that's a link to another folder can't be opened or mixed in.** With the built program
+   as `blend`:
+
+       mkdir library work
+       (cd library && printf 'c1 100%%\nsave rich\n' | blend)
+       cd work && ln -s ../library/rich.sheet rich.sheet
+       printf 'sheets\nopen rich\n' | blend
+
+   - **The right answer** is `1  methane  100%` and its total. NOTES.md says "A sheet's file that's a
+     link can be opened, but not saved to", with no exception. A name can't have a slash, so a link is
+     the only way to use a sheet from a shared folder without copying it.
+   - **What it did:** `sheets` lists `rich`, but `open rich` gets `error: ./rich.sheet: access is denied`,
+     and the exit code is 1, though the file is readable. Before that comes a paragraph for a programmer,
+     about package.stet and `Path.any_links`. `mix sheet rich 5%` fails in the same way. A link that
+     stays inside the working folder does open.
+
+### For the owner to decide
+1. **Ctrl-\ during a search loses an unsaved sheet.** Type `c1 100%` and `mix h2 to wobbe 1`, and press
+   it before the answer. The console ends with no warning. That's the key's usual job, but it's harmless
+   at the prompt and under tee, and it's the next key to try when Ctrl-C doesn't stop a search.
+
+### What I tried
+- 1,000 chains of three mixes by share, with zeros, ties, the largest amounts and sheets named like
+  `a to wobbe 5`, then saved, reopened and unmixed. All matched exact arithmetic of my own.
+- 150 searches for the figure that a known share gives. Each reached it, and the step before didn't.
+- 3,000 races of `save` against `save` or `save!`, on a sheet that both consoles had open. No save was
+  lost unannounced. The `save!` is sometimes refused with "it's busy".
+- 200 kills among saves, a limit on file size, a full standard output, and a working folder that was
+  oddly named, renamed or deleted.
+- About 20 odd sheet names and 20 hand-edited files, hard links, and a folder or a pipe as a sheet.
+- Scripts with CRLF, tabs, a byte-order mark or UTF-16. About 30 more names, and 50 starts for Tab.
+- A real terminal: pastes with tabs or CRLF, a paste recalled by Up, Ctrl-R, a tiny window, no TERM, a
+  launcher script, output sent to a file, and pastes and searches after Ctrl-Z and `fg`.
+
 ## 2027-01-07, at f8f81a3
 
 I found no bug. The cases under "For the owner to decide" could hurt a user, but may be what you want.
