@@ -1144,3 +1144,57 @@ test "a sheet that's saved as c6+ can be mixed in" with scenarios {
     expect result.exit_code == 0 and result.stdout.contains("mixed in 1% sheet c6+\n")
   })
 }
+
+// What's on the prompt's row.
+fn prompt_line(console: HostProcess) -> Text {
+  row = screen(console).lines().last_where(row => row.starts_with("blend>")) else panic("no prompt")
+  row.trim_prefix("blend>").trim()
+}
+
+// Returns the line that's at the prompt after the text, Tab and a share.
+fn after_tab(console: HostProcess, text: Str) -> Text {
+  press(console, "{text}\t 2%", " 2%")
+  prompt_line(console)
+}
+
+test "Tab leaves text that only resembles a name" with scenarios {
+  // "hdrgn" resembles two names, which both begin with "hydrogen".
+  text = each("c02", "h20", "neon", "propyne", "mix neon", "edit 1 neon", "hdrgn")
+  with_console(() => {
+    console = at_terminal()
+    expect after_tab(console, text) == "{text} 2%"
+    console.signal(:kill)
+  })
+}
+
+test "a name that Tab has left is asked about" with scenarios {
+  with_console(() => {
+    console = at_terminal()
+    press(console, "c02\t 2%\r", "\"c02\" could be:\n  1)  n-decane  C10H22\nType a number")
+    console.signal(:kill)
+  })
+}
+
+test "Tab completes a name's start, or a name that would be picked unasked" with scenarios {
+  (text, name) = each(
+    ("co2", "carbon dioxide"),
+    ("ic4", "isobutane"),
+    ("hept", "n-heptane"),
+    ("ox", "oxygen"),
+    ("ib", "isobutane"),
+  )
+  with_console(() => {
+    console = at_terminal()
+    expect after_tab(console, text) == "{name} 2%"
+    console.signal(:kill)
+  })
+}
+
+test "Tab lists several candidates" with scenarios {
+  with_console(() => {
+    console = at_terminal()
+    press(console, "c4\t", "n-butane   isobutane")
+    expect prompt_line(console) == "c4"
+    console.signal(:kill)
+  })
+}
