@@ -6,6 +6,11 @@ import ./lookup
 
 // Completes the text before the cursor: a command, or a component's name wherever one can stand.
 pub fn complete(before: Str) -> Completions {
+  // The editor only lists several candidates, but puts a lone one in place of the text, unasked.
+  claim if result.candidates is [only] {
+    result.start <= before.size and is_meant_by(before[result.start..], only)
+  }
+
   line = before.trim_start()
   typed = name_in(line) else return Completions { start: before.size, candidates: [] }
   var candidates = List<Text>()
@@ -21,6 +26,14 @@ pub fn complete(before: Str) -> Completions {
 
   if candidates.is_empty() { candidates = looser_names(typed) }
   Completions { start: before.size - typed.size, candidates }
+}
+
+// Whether the text is the word's start, or the word is a component that the text picks or begins.
+spec fn is_meant_by(typed: Str, word: Str) -> Bool {
+  word.starts_with(typed.lower_ascii()) or any component in Component.all {
+    word == component.title
+      and (lookup.find(typed) == :sure(component) or lookup.begins_with(component, typed))
+  }
 }
 
 // Returns the end of the line from where a name would start, or none if its command takes no name.

@@ -25,6 +25,19 @@ test "names are completed after the commands that take one" {
   expect completed(each("edit 2", "save meth", "methane 90%")) == []
 }
 
+test "every start of a name is completed to it, or lists it" {
+  component = each(Component.all)
+  place = each("", "add ", "edit 1 ", "mix ", "catalog ")
+  for size in 1..=component.title.size {
+    expect completed(place + component.title[..size]).has(place + component.title)
+  }
+}
+
+test "so is every formula" {
+  component = each(Component.all)
+  expect completed("add {component.formula}").has("add {component.title}")
+}
+
 test "C6+ isn't offered" {
   expect completed(each("c6", "hexane")) == ["n-hexane"]
   expect completed(each("c6+", "hexanes")) == []

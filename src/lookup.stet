@@ -108,7 +108,7 @@ fn is_spelled(component: Component, typed: Str) -> Bool {
 }
 
 // Formulas and shorthands are left out, because the start of one is another gas, as C2H is.
-fn begins_with(component: Component, typed: Str) -> Bool {
+pub fn begins_with(component: Component, typed: Str) -> Bool {
   names(component).any(name => key(name).starts_with(key(typed)))
 }
 
