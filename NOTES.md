@@ -24,6 +24,7 @@
     have.
 12. The three shares that a C6+ line adds are exactly 60%, 30% and 10% of the share that I typed, in
     its unit.
+13. Tab never swaps my text for a component that it only resembles.
 
 ## Other rules
 - A new sheet's tolerance is 0.01%. It can be from 0 to below 100%, and a gap equal to it passes.
@@ -41,6 +42,8 @@
 - A whole name, formula or shorthand (`nC4`) picks its component, as do three or more letters that
   begin only one component's name. Case, spaces and hyphens are ignored. "butane" and "pentane" ask
   which isomer.
+- Tab does nothing to text that resembles just one component. If it resembles several, Tab lists them
+  and leaves the text, and each further Tab picks the next on the list.
 - Anything but a number in answer to a list of candidates drops the waiting line, which counts as a
   refusal. It then runs as a command if it was typed, but not in a script or a paste of several
   lines, even if the list came before the paste. The end of a script drops the waiting line too.

@@ -49,6 +49,7 @@ fn name_in(line: Str) -> Str? {
 fn looser_names(typed: Str) -> List<Text> {
   match lookup.find(typed) {
     :sure(component) => [component.title]
+    :candidates([only]) if not lookup.begins_with(only, typed) => []
     :candidates(closest) => closest.map(component => "{component.title}")
     :unknown => []
   }
