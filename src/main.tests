@@ -2,7 +2,7 @@
 import extra/tui
 import server/scenarios {
   CommandResult, HostProcess, becomes_true, check_all_or_nothing, check_concurrent, read_file,
-  run_command, start_command, write_file,
+  remove_file, run_command, start_command, write_file,
 }
 
 fn with_console(scene: fn()) { scenarios.run(main, autostart: false, scene) }
@@ -1196,5 +1196,63 @@ test "Tab lists several candidates" with scenarios {
     press(console, "c4\t", "n-butane   isobutane")
     expect prompt_line(console) == "c4"
     console.signal(:kill)
+  })
+}
+
+const unsaved_warning =
+  "error: the sheet has unsaved changes; \"save\" it, or do that again to discard them"
+
+fn with_saved_methane() -> HostProcess {
+  console = at_terminal()
+  press(console, "c1 100%\rsave u\r", "saved u")
+  console
+}
+
+test "leaving takes two tries once the sheet's file is deleted" with scenarios {
+  keys = each("quit\r", "\u{4}")
+  has_tried_to_save = each(false, true)
+  with_console(() => {
+    console = with_saved_methane()
+    remove_file("u.sheet")
+    if has_tried_to_save { press(console, "save\r", "something else has changed") }
+    press(console, keys, "unsaved changes")
+    expect console.wait_for_exit(1s) is none
+    expect console.terminal_output().contains(unsaved_warning)
+    console.type_text(keys)
+    expect console.wait_for_exit(1s) == 0
+  })
+}
+
+test "it takes one again after save!" with scenarios {
+  with_console(() => {
+    console = with_saved_methane()
+    remove_file("u.sheet")
+    press(console, "save! u\r", "save! u\nsaved u")
+    console.type_text("quit\r")
+    expect console.wait_for_exit(1s) == 0
+  })
+}
+
+test "new warns if another console has replaced the sheet's file, and not otherwise"
+    with scenarios {
+  with_console(() => {
+    console = with_saved_methane()
+    expect piped(["c2 100%", "save! u"]).exit_code == 0
+    press(console, "new\r", "unsaved changes")
+    press(console, "show\r", "1  methane  100%")
+    press(console, "save! u\r", "save! u\nsaved u")
+    press(console, "new\r", "started an empty sheet")
+    console.signal(:kill)
+  })
+}
+
+test "a script isn't warned about a file that has gone" with scenarios {
+  with_console(() => {
+    script = start_command("")
+    script.type_text("c1 100%\nsave u\n")
+    expect becomes_true(1s, () => script.stdout().contains("saved u"))
+    remove_file("u.sheet")
+    script.type_text("{each("new\n", "")}quit\n")
+    expect script.wait_for_exit(1m) == 0 and script.stderr() == ""
   })
 }
