@@ -101,6 +101,25 @@ pub fn Session.enter(edit self, typed: Str) {
   claim every storage.save(_, _, _) returned saved { @saved == saved }
   claim every storage.overwrite(_, _) returned saved { @saved == saved }
 
+  // At a terminal, the sheet is only discarded unwarned if nothing would be lost.
+  claim before Session.run(_, command) {
+    if old @is_interactive and command is :new | :open(_) | :quit and old @warned_about != command {
+      if old @saved is some(saved) {
+        saved.sheet == old @sheet
+          and any io.read(path, _) returned contents { saved.is_file(path, contents) }
+      } else {
+        old @sheet == Sheet.new()
+      }
+    }
+  }
+
+  // A command only counts as warned about if this very line got the warning.
+  claim if @warned_about is some(command) {
+    commands.parse(typed) == command
+      and last io.print_error(printed) returned _
+      and printed.starts_with("error: the sheet has unsaved changes;")
+  }
+
   // What's saved is this sheet, under the name that was typed or else its own.
   claim before storage.save(name, sheet, last) {
     commands.parse(typed) is :save(given, false)

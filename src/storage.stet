@@ -11,6 +11,11 @@ pub type Name = Text where not it.is_empty() and not it.has('/') and not it.has(
 // A file as this session last read or wrote it.
 pub type Saved { pub readonly name: Name, pub readonly sheet: Sheet, contents: List<u8> }
 
+// Whether this is the sheet's file, just as it was then.
+pub spec fn Saved.is_file(self, path: Path, contents: [u8]) -> Bool {
+  path == path_of(@name) and contents == @contents
+}
+
 pub type Problem = missing(Name) | damaged(Name, reason: Text) | taken(Name) | changed(Name)
 
 pub fn Problem.message(self) -> Text {
