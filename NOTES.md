@@ -25,6 +25,8 @@
 12. The three shares that a C6+ line adds are exactly 60%, 30% and 10% of the share that I typed, in
     its unit.
 13. Tab never swaps my text for a component that it only resembles.
+14. At a terminal, `new`, `open`, `quit` and Ctrl-D never drop the only copy of my sheet without warning
+    me.
 
 ## Other rules
 - A new sheet's tolerance is 0.01%. It can be from 0 to below 100%, and a gap equal to it passes.
@@ -56,7 +58,9 @@
 - A sheet's file that's a link can be opened, but not saved to.
 - At a terminal, `new`, `open`, `quit` and Ctrl-D have to be given twice running to discard unsaved
   changes. Any other line in between, or Ctrl-C, starts the count again. Piped input isn't warned.
-- That warning is a refusal, so it stops a paste. A paste that stops says "the rest of the paste was
+- A sheet, even an empty one, is unsaved too if its file is gone, can't be read, or differs by a byte
+  from what this console last saved or opened. A copy under another name doesn't count.
+- The warning is a refusal, so it stops a paste. A paste that stops says "the rest of the paste was
   left out" if any of its lines weren't run. A paste of one line counts as typed.
 - On a terminal that can't edit lines (`TERM=dumb`), Ctrl-C ends the console with no warning.
 - History lasts for one sitting.

@@ -228,8 +228,12 @@ fn Session.answer_or_run(edit self, typed: Str) {
 
 // A script isn't warned, since it couldn't ask a second time.
 fn Session.needs_warning(self, command: Command) -> Bool {
-  is_saved = @sheet == (@saved?.sheet else Sheet.new())
-  @is_interactive and not is_saved and command is :new | :open(_) | :quit
+  @is_interactive and command is :new | :open(_) | :quit and not @is_saved()
+}
+
+fn Session.is_saved(self) -> Bool {
+  saved = @saved else return @sheet == Sheet.new()
+  saved.sheet == @sheet and saved.is_intact()
 }
 
 fn Session.choose(edit self, number: Int) {

@@ -47,6 +47,14 @@ pub fn open(name: Name) -> Saved {
   Saved { name, sheet, contents }
 }
 
+// Whether the file can still be read, and is as this session last read or wrote it.
+pub fn Saved.is_intact(self) -> Bool {
+  path = path_of(@name)
+
+  // Reading a named pipe would wait for ever.
+  (io.stat(path)?.kind == :file and io.read(path, @contents.size) == @contents) catch _ { false }
+}
+
 pub fn save(name: Name, sheet: Sheet, last: Saved?) -> Saved {
   // It writes this sheet, and only over nothing or over what this session has seen there.
   claim never uses files except [Snapshot.replace_if_unchanged]
