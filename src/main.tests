@@ -1256,3 +1256,53 @@ test "a script isn't warned about a file that has gone" with scenarios {
     expect script.wait_for_exit(1m) == 0 and script.stderr() == ""
   })
 }
+
+const stray_plus =
+  "error: a share can't begin with a plus; a name such as C6+ needs a space after it\n"
+
+test "a share that begins with a plus is refused in a new line, an edit or a mix" with scenarios {
+  with_console(() => {
+    expect piped(["c1 99.95%", "C6 +0.05%", "finish"]) == CommandResult {
+      exit_code: 1,
+      stdout: "line 1: methane 99.95% (total 99.95%)\n",
+      stderr: stray_plus + stopped_at(2),
+    }
+
+    expect piped(["c1 97 mol", "add c5 +3 mol", "1"]) == CommandResult {
+      exit_code: 1,
+      stdout: "line 1: methane 97 mol (total 97 mol)\n",
+      stderr: stray_plus + stopped_at(2),
+    }
+
+    expect piped(["c1 95%", "n2 5%", "edit 2 +1%", "show"]) == CommandResult {
+      exit_code: 1,
+      stdout: "line 1: methane 95% (total 95%)\nline 2: nitrogen 5% (total 100%)\n",
+      stderr: stray_plus + stopped_at(3),
+    }
+
+    expect piped(["c1 100%", "mix c6 +1%"]) == CommandResult {
+      exit_code: 1,
+      stdout: "line 1: methane 100% (total 100%)\n",
+      stderr: stray_plus + stopped_at(2),
+    }
+  })
+}
+
+test "a plus is still read in C6+, an exponent, a tolerance and a target" with scenarios {
+  with_console(() => {
+    result = piped(["c6 + 0.05%", "new", "c1 1e+2%", "tolerance +0.5%", "mix h2 to wobbe +50"])
+    expect result.exit_code == 0 and result.stdout == """
+      line 1: n-hexane 0.03% (total 0.03%)
+      line 2: n-heptane 0.015% (total 0.045%)
+      line 3: n-octane 0.005% (total 0.05%)
+      started an empty sheet
+      line 1: methane 100% (total 100%)
+      tolerance 0.5%
+      mixed in 5.397% hydrogen
+      1  methane   94.603%
+      2  hydrogen   5.397%
+      total 100%, tolerance 0.5%
+
+      """
+  })
+}
