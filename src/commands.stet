@@ -227,7 +227,7 @@ spec fn is_mix(text: Str, gas: Gas, dose: Dose) -> Bool {
       (name, some(digits)) =
         text[..text.size - unit_size].trim_end().cut_last(' ') else return false
       is_gas(name, gas)
-        and Number.read(digits) == percent
+        and is_share_amount(digits, percent)
         and (gas is :sheet(_) or Number.read(name.cut_last(' ').1 else name) is none)
     }
     :target(target) => {
@@ -315,7 +315,7 @@ fn refuse_two_numbers(name: Str, digits: Str) {
 
 // Returns the name, which may end in a number, then the share, and then its amount as it was typed.
 fn split_entry(text: Str) -> (Text?, Share, Text) {
-  claim if succeeds { Number.read(result.2) == result.1.amount }
+  claim if succeeds { is_share_amount(result.2, result.1.amount) }
 
   (spelling, unit) = unit_spellings.first_where(((ending, _)) => {
     text.lower_ascii().ends_with(ending)
@@ -332,8 +332,7 @@ fn split_entry(text: Str) -> (Text?, Share, Text) {
 }
 
 // Whether the text is the name, if there is one, then the amount as a word of its own, and then the
-// unit. The word before the amount isn't a number, or it might be the amount's start. `Number.read`
-// is std's, and is proved to give a number's exact value or none.
+// unit. The word before the amount isn't a number, or it might be the amount's start.
 spec fn is_entry(text: Str, name: Text?, share: Share) -> Bool {
   (unit, unit_size) = unit_at_end(text.lower_ascii()) else return false
   rest = text[..text.size - unit_size].trim_end()
@@ -343,7 +342,13 @@ spec fn is_entry(text: Str, name: Text?, share: Share) -> Bool {
   }
 
   digits = rest[if name is some(words) { words.size + 1 } else { 0 }..]
-  unit == share.unit and not digits.has(' ') and Number.read(digits) == share.amount
+  unit == share.unit and not digits.has(' ') and is_share_amount(digits, share.amount)
+}
+
+// A plus in front might be the end of the name, as in "C6 +1%". `Number.read` is std's, and is
+// proved to give a number's exact value or none.
+spec fn is_share_amount(digits: Str, amount: Number) -> Bool {
+  not digits.starts_with("+") and Number.read(digits) == amount
 }
 
 // The unit that ends a text, and the size of its spelling.
