@@ -27,6 +27,7 @@
 13. Tab never swaps my text for a component that it only resembles.
 14. At a terminal, `new`, `open`, `quit` and Ctrl-D never drop the only copy of my sheet without warning
     me.
+15. No share that begins with a plus is accepted.
 
 ## Other rules
 - A new sheet's tolerance is 0.01%. It can be from 0 to below 100%, and a gap equal to it passes.
@@ -72,7 +73,8 @@
   refused as a new line of the first of those would be, and the shares aren't merged.
 - A share whose ninth decimal isn't zero is refused, before any complaint about a repeated component.
   One that no line could have, as with a tenth decimal, gets any new line's error.
-- A plus that touches the amount is its sign, so `c6 +1%` is n-hexane alone.
+- A plus that touches the amount begins the share, so `c6 +1%` is refused, where a negative share would
+  be. `c6 + 1%` is C6+. An exponent, a tolerance or a target may have a plus.
 - `edit` and `mix` refuse it where they'd look a component up, so their other errors come first.
   `mix sheet c6+ 5%` still means a saved sheet.
 

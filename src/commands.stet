@@ -52,6 +52,7 @@ pub type SyntaxError =
   | not_understood
   | no_unit
   | bad_amount(Text)
+  | leading_plus
   | two_numbers(Text)
   | bad_mix_share
   | bad_tolerance
@@ -66,6 +67,7 @@ pub fn SyntaxError.message(self) -> Text {
     :bad_amount(typed) => {
       "\"{typed}\" isn't an amount: write a number from 0 to 9 billion, with up to 9 decimals"
     }
+    :leading_plus => "a share can't begin with a plus; a name such as C6+ needs a space after it"
     :two_numbers(typed) => {
       "\"{typed}\" is two numbers: leave spaces out of an amount or a formula, as in \"co2 2500 mol\""
     }
@@ -326,6 +328,7 @@ fn split_entry(text: Str) -> (Text?, Share, Text) {
     and size == spelling.size
   (before, after) = text[..text.size - spelling.size].trim_end().cut_last(' ')
   digits = after else before
+  if digits.starts_with("+") { fail SyntaxError.leading_plus }
   amount = parse_amount(digits) else fail SyntaxError.bad_amount(digits)
   if after is none { return (none, Share { amount, unit }, digits) }
   (before, Share { amount, unit }, digits)

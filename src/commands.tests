@@ -90,6 +90,18 @@ test "an amount is never rounded or guessed at" {
   expect parse("add argon {amount}mol") fails SyntaxError.bad_amount(amount)
 }
 
+test "a share's plus is refused just where its minus would be" {
+  start = each("", "add ", "c6 ", "co 2 ", "edit 1 ", "edit x ", "mix ", "mix sheet a/b ")
+  rest = each("1", "200", "1e10", "x", "+1", "") + each("%", " mol", "")
+  _ = parse("{start}-{rest}") catch mistake {
+    expected: SyntaxError = if mistake is :bad_amount(_) { :leading_plus } else { mistake }
+    expect parse("{start}+{rest}") fails SyntaxError(found) and found == expected
+    return
+  }
+
+  panic("a negative share was accepted")
+}
+
 test "a name may have spaces and digits, but doesn't end with a number" {
   share = Share { amount: 5, unit: :percent }
   name = each("n c4", "c2 h6", "h 2 s", "co-2", "methane -")
