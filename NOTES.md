@@ -56,7 +56,8 @@
   lines and answers. It's printed even if no lines were left.
 - `finish` doesn't close the sheet, and a sheet that doesn't sum can still be saved.
 - `save` won't replace another sheet, or one that has changed since this console read it. `save!` will.
-- A sheet's file that's a link can be opened, but not saved to.
+- A link counts as leading out of the working folder if any step of its way does, even one that comes
+  back, as `../work/a.sheet` does. That's said whether or not there's a sheet at its end.
 - At a terminal, `new`, `open`, `quit` and Ctrl-D have to be given twice running to discard unsaved
   changes. Any other line in between, or Ctrl-C, starts the count again. Piped input isn't warned.
 - A sheet, even an empty one, is unsaved too if its file is gone, can't be read, or differs by a byte

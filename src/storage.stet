@@ -2,6 +2,7 @@
 import file_changes { Snapshot }
 import io
 import json
+import ./links
 import ./sheet { Sheet }
 
 const extension = ".sheet"
@@ -16,7 +17,13 @@ pub spec fn Saved.is_file(self, path: Path, contents: [u8]) -> Bool {
   path == path_of(@name) and contents == @contents
 }
 
-pub type Problem = missing(Name) | damaged(Name, reason: Text) | taken(Name) | changed(Name)
+pub type Problem =
+  | missing(Name)
+  | damaged(Name, reason: Text)
+  | taken(Name)
+  | changed(Name)
+  | link_out(Name)
+  | save_to_link(Name)
 
 pub fn Problem.message(self) -> Text {
   match self {
@@ -24,6 +31,8 @@ pub fn Problem.message(self) -> Text {
     :damaged(name, reason) => "{name}{extension} isn't a valid sheet: {reason}"
     :taken(name) => "there's already a sheet named \"{name}\"; \"save! {name}\" replaces it"
     :changed(name) => "something else has changed \"{name}\"; \"save! {name}\" replaces it"
+    :link_out(name) => "\"{name}\" is a link out of this folder; copy the sheet here to use it"
+    :save_to_link(name) => "\"{name}\" is a link, so it can't be saved to; use another name"
   }
 }
 
@@ -39,7 +48,7 @@ pub fn open(name: Name) -> Saved {
     result.name == name and any io.read(_, _) returned contents { result.contents == contents }
   }
 
-  contents = io.read(path_of(name)) catch io.Error { reason: :missing, .. } {
+  contents = io.read(path_to_read(name)) catch io.Error { reason: :missing, .. } {
     fail Problem.missing(name)
   }
 
@@ -49,15 +58,19 @@ pub fn open(name: Name) -> Saved {
 
 // Whether the file can still be read, and is as this session last read or wrote it.
 pub fn Saved.is_intact(self) -> Bool {
-  path = path_of(@name)
+  {
+    path = path_to_read(@name)
 
-  // Reading a named pipe would wait for ever.
-  (io.stat(path)?.kind == :file and io.read(path, @contents.size) == @contents) catch _ { false }
+    // Reading a named pipe would wait for ever.
+    io.stat(path)?.kind == :file and io.read(path, @contents.size) == @contents
+  } catch _ {
+    false
+  }
 }
 
 pub fn save(name: Name, sheet: Sheet, last: Saved?) -> Saved {
   // It writes this sheet, and only over nothing or over what this session has seen there.
-  claim never uses files except [Snapshot.replace_if_unchanged]
+  claim never uses files except [io.stat_no_follow, Snapshot.replace_if_unchanged]
   claim before Snapshot.replace_if_unchanged(expected, path, contents, _) {
     path == path_of(name)
       and is_file_of(contents, sheet)
@@ -77,7 +90,7 @@ pub fn save(name: Name, sheet: Sheet, last: Saved?) -> Saved {
   contents = encode(sheet).into_bytes()
   known = if last is some(saved) and saved.name == name { some(copy saved.contents) } else { none }
   Snapshot { bytes: known }.replace_if_unchanged(
-    path_of(name),
+    path_to_save(name),
     contents,
   ) catch io.Error { reason: :changed, .. } {
     fail if known is none { Problem.taken(name) } else { Problem.changed(name) }
@@ -87,7 +100,7 @@ pub fn save(name: Name, sheet: Sheet, last: Saved?) -> Saved {
 }
 
 pub fn overwrite(name: Name, sheet: Sheet) -> Saved {
-  claim never uses files except [io.save]
+  claim never uses files except [io.stat_no_follow, io.save]
   claim before io.save(path, contents, _) { path == path_of(name) and is_file_of(contents, sheet) }
 
   claim if succeeds {
@@ -97,7 +110,7 @@ pub fn overwrite(name: Name, sheet: Sheet) -> Saved {
   }
 
   contents = encode(sheet).into_bytes()
-  io.save(path_of(name), contents)
+  io.save(path_to_save(name), contents)
   Saved { name, sheet, contents }
 }
 
@@ -112,6 +125,16 @@ spec fn is_file_of(contents: [u8], sheet: Sheet) -> Bool {
 }
 
 fn path_of(name: Name) -> Path { "./{name}{extension}" }
+
+fn path_to_read(name: Name) -> Path {
+  if links.leads_out("{name}{extension}") { fail Problem.link_out(name) }
+  path_of(name)
+}
+
+fn path_to_save(name: Name) -> Path {
+  if io.stat_no_follow(path_of(name))?.kind == :link { fail Problem.save_to_link(name) }
+  path_of(name)
+}
 
 fn encode(sheet: Sheet) -> Text {
   // What's saved reads back as the same sheet.
