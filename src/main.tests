@@ -1306,3 +1306,50 @@ test "a plus is still read in C6+, an exponent, a tolerance and a target" with s
       """
   })
 }
+
+test "a sheet of zero moles is totaled in moles, and has no gas to finish or mix" with scenarios {
+  with_console(() => {
+    no_gas = "every share is 0 mol, so there's no gas\n"
+    expect piped(["c1 0 mol", "n2 0 mol", "show", "save blank", "finish"]) == CommandResult {
+      exit_code: 1,
+      stdout: """
+        line 1: methane 0 mol (total 0 mol)
+        line 2: nitrogen 0 mol (total 0 mol)
+        1  methane   0 mol
+        2  nitrogen  0 mol
+        total 0 mol, tolerance 0.01%
+        saved blank
+
+        """,
+      stderr: "error: {no_gas}" + stopped_at(5),
+    }
+
+    expect piped(["c1 100%", "mix sheet blank 5%"]) == CommandResult {
+      exit_code: 1,
+      stdout: "line 1: methane 100% (total 100%)\n",
+      stderr: "error: in sheet \"blank\", {no_gas}" + stopped_at(2),
+    }
+
+    expect piped(["open blank", "mix h2 {each("100%", "to wobbe 40")}"]).stderr
+      == "error: {no_gas}" + stopped_at(2)
+  })
+}
+
+test "an empty sheet, or one with a line in percent, has a total of 0%" with scenarios {
+  with_console(() => {
+    lines: List<Str> = ["c1 1 mol", "edit 1 0 mol", "n2 0%", "remove 2", "remove 1", "finish"]
+    expect piped(lines) == CommandResult {
+      exit_code: 1,
+      stdout: """
+        line 1: methane 1 mol (total 1 mol)
+        line 1: methane 0 mol (total 0 mol)
+        line 2: nitrogen 0% (total 0%)
+        removed line 2: nitrogen 0% (total 0 mol)
+        removed line 1: methane 0 mol (total 0%)
+
+        """,
+      stderr: "error: the shares add up to 0% (100% short of 100%), and the tolerance is 0.01%\n"
+        + stopped_at(6),
+    }
+  })
+}
