@@ -40,7 +40,11 @@ pub fn Blend.weight_of(self, component: Component) -> i128 {
 pub type Gap = i128 where -hundred_percent <= it <= largest_total
 pub type Refusal = mixed_units(percent_line: Int, moles_line: Int) | outside_tolerance(gap: Gap)
 
-spec fn entered(lines: [Line], unit: Unit) -> Int {
+pub spec fn is_in_moles(sheet: Sheet) -> Bool {
+  sheet.lines.size > 0 and every line in sheet.lines { line.share.unit == :moles }
+}
+
+pub spec fn entered(lines: [Line], unit: Unit) -> Int {
   lines.sum(line => if line.share.unit == unit { line.share.amount.units } else { 0 })
 }
 
@@ -65,9 +69,12 @@ pub fn normalize(sheet: Sheet) -> Blend {
       and is_first_in(:moles, in_moles, sheet.lines)
   }
 
-  claim if not is_mixed and all_moles == 0 and not is_within_tolerance {
+  claim if not is_mixed and not is_in_moles(sheet) and not is_within_tolerance {
     fails Refusal.outside_tolerance(named) and named == gap
   }
+
+  // A sheet in moles is never told that it misses 100%.
+  claim if fails Refusal.outside_tolerance(_) { not is_in_moles(sheet) }
 
   // Each line's fraction is its part of all that was entered.
   claim if succeeds {

@@ -1,6 +1,6 @@
 // Formats sheets, blends and refusals for the console. No text here ends with a line break.
 import unicode
-import ./blend { Blend, Gap, Part, Refusal, hundred_percent, total }
+import ./blend { Blend, Gap, Part, Refusal, entered, hundred_percent, is_in_moles, total }
 import ./catalog { Component }
 import ./numerals {
   Billionths, fraction_text, is_exact_ratio, number_text, ratio_text, shortest_decimal, six_places,
@@ -34,6 +34,15 @@ pub fn sheet_text(sheet: Sheet) -> Text {
 }
 
 pub fn total_text(sheet: Sheet) -> Text {
+  // A sheet that has one unit is totaled in that unit, whatever its shares.
+  claim if is_in_moles(sheet) {
+    result == shortest_decimal(entered(sheet.lines, :moles), 9) + " mol"
+  }
+
+  claim if sheet.lines.all(line => line.share.unit == :percent) {
+    result == in_percent(entered(sheet.lines, :percent))
+  }
+
   percent = total(sheet.lines, :percent)
   moles = total(sheet.lines, :moles)
   if moles == 0 { return percent_text(percent) }
