@@ -34,7 +34,9 @@
 - A share needs its unit. It may be zero, has up to nine decimals, and is at most about 9.2 billion.
   One that doesn't fit is refused, never rounded.
 - `finish` refuses both units even if a share is zero. It names the first line in each, before any
-  complaint about the sum. A sheet in moles needn't add up to anything, unless it has no gas at all.
+  complaint about the sum. A sheet in moles needn't add up to anything.
+- If every line is `0 mol`, so is the total, and `finish` and `mix` say that there's no gas. An empty
+  sheet counts as one in percent.
 - A line that ends with two numbers is refused, since "co 2 500 mol" could be CO or CO2. The exception
   is `mix sheet well 7 30%`, where only the last number is the share.
 - The heating value is the gross value by volume, for an ideal gas that's burned and metered at 15 °C

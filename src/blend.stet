@@ -38,7 +38,11 @@ pub fn Blend.weight_of(self, component: Component) -> i128 {
 
 // A gap is the total of the percent lines less 100%, so it's negative if they fall short.
 pub type Gap = i128 where -hundred_percent <= it <= largest_total
-pub type Refusal = mixed_units(percent_line: Int, moles_line: Int) | outside_tolerance(gap: Gap)
+
+pub type Refusal =
+  | mixed_units(percent_line: Int, moles_line: Int)
+  | outside_tolerance(gap: Gap)
+  | zero_moles
 
 pub spec fn is_in_moles(sheet: Sheet) -> Bool {
   sheet.lines.size > 0 and every line in sheet.lines { line.share.unit == :moles }
@@ -73,6 +77,8 @@ pub fn normalize(sheet: Sheet) -> Blend {
     fails Refusal.outside_tolerance(named) and named == gap
   }
 
+  claim if is_in_moles(sheet) and all_moles == 0 { fails Refusal.zero_moles }
+
   // A sheet in moles is never told that it misses 100%.
   claim if fails Refusal.outside_tolerance(_) { not is_in_moles(sheet) }
 
@@ -92,9 +98,11 @@ pub fn normalize(sheet: Sheet) -> Blend {
 
   proof total_is_bounded(sheet, :percent)
   proof total_is_bounded(sheet, :moles)
-  excess = total(sheet.lines, :percent) - hundred_percent
-  if total(sheet.lines, :moles) == 0 and excess.abs() > sheet.tolerance.units {
-    fail Refusal.outside_tolerance(excess)
+  if sheet.has_unit(:moles) {
+    if total(sheet.lines, :moles) == 0 { fail Refusal.zero_moles }
+  } else {
+    excess = total(sheet.lines, :percent) - hundred_percent
+    if excess.abs() > sheet.tolerance.units { fail Refusal.outside_tolerance(excess) }
   }
 
   parts = sheet.lines.map(line => {

@@ -41,11 +41,14 @@ test "the tolerance itself passes, and a billionth more doesn't" {
   )
 }
 
-test "a sheet with no gas is 100% short, whatever its tolerance" {
+test "a sheet with no gas is 100% short, whatever its tolerance, unless it's in moles" {
   var sheet = Sheet.new()
   sheet.tolerance = 99.999999999
-  if each(true, false) { sheet.add(moles(:methane, 0)) }
   expect normalize(sheet) fails :outside_tolerance(-100_000_000_000)
+  sheet.add(percent(:methane, 0))
+  expect normalize(sheet) fails :outside_tolerance(-100_000_000_000)
+  sheet.replace(1, moles(:methane, 0))
+  expect normalize(sheet) fails :zero_moles
 }
 
 test "the largest amounts don't overflow" {

@@ -45,6 +45,7 @@ pub fn total_text(sheet: Sheet) -> Text {
 
   percent = total(sheet.lines, :percent)
   moles = total(sheet.lines, :moles)
+  if sheet.has_unit(:moles) and not sheet.has_unit(:percent) { return moles_text(moles) }
   if moles == 0 { return percent_text(percent) }
   if percent == 0 { moles_text(moles) } else { "{percent_text(percent)} and {moles_text(moles)}" }
 }
@@ -126,6 +127,7 @@ pub fn refusal_text(sheet: Sheet, refusal: Refusal) -> Text {
       "line {percent_line} is in percent and line {moles_line} is in moles; "
         + "give every line the same unit"
     }
+    :zero_moles => "every share is 0 mol, so there's no gas"
   }
 }
 

@@ -47,6 +47,8 @@ pub fn Sheet.line(self, number: Int) -> Line {
   @lines[number - 1]
 }
 
+pub fn Sheet.has_unit(self, unit: Unit) -> Bool { @lines.any(line => line.share.unit == unit) }
+
 pub fn Sheet.replace(edit self, number: Int, line: Line) {
   claim succeeds
     == (1 <= number <= old @lines.size

@@ -56,6 +56,12 @@ def check(lines, tolerance):
         assert result.stderr.startswith(f"error: {where};"), result
         return False
 
+    if "mol" in units and not moles:
+        assert result.returncode == 1 and "Wobbe" not in result.stdout, result
+        assert result.stdout.splitlines()[-1].startswith("total 0 mol, "), result
+        assert result.stderr.startswith("error: every share is 0 mol, so there's no gas\n"), result
+        return False
+
     if not moles and abs(gap) > tolerance:
         assert result.returncode == 1 and "Wobbe" not in result.stdout, result
         if gap != 0:
@@ -99,6 +105,7 @@ first, *others = CATALOG
 assert check([(name, LARGEST - i, "mol") for i, name in enumerate(CATALOG)], 0)
 assert not check([(first, 1, "%")] + [(n, LARGEST - i, "mol") for i, n in enumerate(others)], 0)
 assert not check([(name, LARGEST, "%") for name in CATALOG], 0)
+assert not check([(name, 0, "mol") for name in CATALOG], 0)
 
 # A long session, and a very long line.
 assert console(["isob 1 mol", "finish", "remove 1"] * 10_000).returncode == 0
