@@ -1,25 +1,9 @@
 // These tests run the real main on a simulated machine.
-import extra/tui
 import server/scenarios {
   CommandResult, HostProcess, becomes_true, check_all_or_nothing, check_concurrent, read_file,
   remove_file, run_command, start_command, write_file,
 }
-
-fn with_console(scene: fn()) { scenarios.run(main, autostart: false, scene) }
-
-fn piped(lines: [Str]) -> CommandResult { run_command("", input: lines.join("\n")) }
-
-fn stopped_at(line_number: Int) -> Text { "error: stopped at input line {line_number}\n" }
-
-// Types the lines at a terminal, which goes on after a refusal. `stderr` has just the errors.
-fn typed(lines: [Str]) -> CommandResult {
-  console = start_command("TERM=dumb", has_piped_output: true, has_terminal: true)
-  console.type_text(lines.join("\r") + "\r")
-  _ = console.wait_for_exit(1s)
-  console.signal(:kill)
-  errors = console.terminal_output().lines().filter(line => line.starts_with("error: "))
-  CommandResult { stdout: console.stdout(), stderr: errors.map(line => "{line}\n").join("") }
-}
+import ./console { at_terminal, paste, piped, press, screen, stopped_at, typed, with_console }
 
 test "a sales gas, from partial names to its Wobbe index" with scenarios {
   with_console(() => {
@@ -288,24 +272,6 @@ test "a file that breaks a sheet's rules isn't opened" with scenarios {
   })
 }
 
-fn screen(console: HostProcess) -> Text {
-  var pane = tui.Pane.new(80, 24, 0)
-  _ = pane.push(console.terminal_output().bytes)
-  pane.frame(0).text()
-}
-
-// Types the keys, and waits for the screen to show the text.
-fn press(console: HostProcess, keys: Str, expected: Str) {
-  console.type_text(keys)
-  expect becomes_true(1s, () => screen(console).contains(expected))
-}
-
-fn at_terminal() -> HostProcess {
-  console = start_command("", has_terminal: true)
-  press(console, "", "blend>")
-  console
-}
-
 test "at a terminal, Tab completes a name and Up recalls a line" with scenarios {
   with_console(() => {
     console = at_terminal()
@@ -352,7 +318,6 @@ test "pasted lines are entered one by one" with scenarios {
     console = at_terminal()
     press(console, "\u{1b}[200~c1 90%\rc2 10%\u{1b}[201~", "c2 10%")
     press(console, "\r", "line 2: ethane 10% (total 100%)")
-    console.signal(:kill)
   })
 }
 
@@ -370,7 +335,6 @@ test "a terminal that can't edit lines still takes them" with scenarios {
   with_console(() => {
     console = start_command("TERM=dumb", has_terminal: true)
     press(console, "c1 5%\r", "line 1: methane 5%")
-    console.signal(:kill)
   })
 }
 
@@ -383,12 +347,8 @@ test "after Ctrl-C, a warning about unsaved changes is given afresh" with scenar
     console.type_text("\u{4}")
     expect console.wait_for_exit(1s) is none
     press(console, "show\r", "1  methane")
-    console.signal(:kill)
   })
 }
-
-// Pastes the text at the prompt, and presses Enter.
-fn paste(console: HostProcess, text: Str) { console.type_text("\u{1b}[200~{text}\u{1b}[201~\r") }
 
 test "a paste whose open is held up by unsaved changes doesn't edit the old sheet" with scenarios {
   with_console(() => {
@@ -404,7 +364,6 @@ test "a paste whose open is held up by unsaved changes doesn't edit the old shee
     press(console, "", "saved rich")
     expect read_file("lean.sheet") == lean
     expect piped(["open rich"]).stdout.starts_with("1  methane  75 mol\ntotal")
-    console.signal(:kill)
   })
 }
 
@@ -413,7 +372,6 @@ test "the line break that ends a paste doesn't answer its question" with scenari
     console = at_terminal()
     paste(console, "c1 90%\riso 2%\r")
     press(console, "2\r", "line 2: isopentane 2%")
-    console.signal(:kill)
   })
 }
 
@@ -498,7 +456,6 @@ test "nor does a paste, and the console stays open" with scenarios {
     press(console, "", "lists them\nerror: the rest of the paste was left out")
     expect read_file("lean.sheet") == lean_file
     press(console, "n2 1%\r", "line 3: nitrogen 1% (total 101%)")
-    console.signal(:kill)
   })
 }
 
@@ -560,7 +517,6 @@ test "a paste says that its rest was left out just when a line wasn't run" with 
     expect console.wait_for_exit(1s) is none
     expect screen(console).count("error: ") == case.errors
     expect screen(console).contains("the rest of the paste was left out") == case.is_cut_short
-    console.signal(:kill)
   })
 }
 
@@ -1163,7 +1119,6 @@ test "Tab leaves text that only resembles a name" with scenarios {
   with_console(() => {
     console = at_terminal()
     expect after_tab(console, text) == "{text} 2%"
-    console.signal(:kill)
   })
 }
 
@@ -1171,7 +1126,6 @@ test "a name that Tab has left is asked about" with scenarios {
   with_console(() => {
     console = at_terminal()
     press(console, "c02\t 2%\r", "\"c02\" could be:\n  1)  n-decane  C10H22\nType a number")
-    console.signal(:kill)
   })
 }
 
@@ -1186,7 +1140,6 @@ test "Tab completes a name's start, or a name that would be picked unasked" with
   with_console(() => {
     console = at_terminal()
     expect after_tab(console, text) == "{name} 2%"
-    console.signal(:kill)
   })
 }
 
@@ -1195,7 +1148,6 @@ test "Tab lists several candidates" with scenarios {
     console = at_terminal()
     press(console, "c4\t", "n-butane   isobutane")
     expect prompt_line(console) == "c4"
-    console.signal(:kill)
   })
 }
 
@@ -1242,7 +1194,6 @@ test "new warns if another console has replaced the sheet's file, and not otherw
     press(console, "show\r", "1  methane  100%")
     press(console, "save! u\r", "save! u\nsaved u")
     press(console, "new\r", "started an empty sheet")
-    console.signal(:kill)
   })
 }
 
