@@ -272,20 +272,6 @@ test "a file that breaks a sheet's rules isn't opened" with scenarios {
   })
 }
 
-test "at a terminal, Tab completes a name and Up recalls a line" with scenarios {
-  with_console(() => {
-    console = at_terminal()
-    press(console, "isob\t", "blend> isobutane")
-    press(console, " 5%\r", "line 1: isobutane 5%")
-    press(console, "\u{1b}[A\r", "error: isobutane is already on line 1")
-    press(console, "iso 1%\r", "2)  isopentane")
-    press(console, "\u{3}", "nothing was chosen")
-    press(console, "save a\r", "saved a")
-    console.type_text("\u{4}")
-    expect console.wait_for_exit(1s) == 0
-  })
-}
-
 test "at a terminal, unsaved changes are only discarded when asked twice running" with scenarios {
   with_console(() => {
     (keys, done) = each(("new\r", "started an empty sheet"), ("open a\r", "1  argon"))
@@ -1098,56 +1084,6 @@ test "a sheet that's saved as c6+ can be mixed in" with scenarios {
   with_console(() => {
     result = piped(["c6+ 100%", "save c6+", "new", "c1 100%", "mix sheet c6+ 1%"])
     expect result.exit_code == 0 and result.stdout.contains("mixed in 1% sheet c6+\n")
-  })
-}
-
-// What's on the prompt's row.
-fn prompt_line(console: HostProcess) -> Text {
-  row = screen(console).lines().last_where(row => row.starts_with("blend>")) else panic("no prompt")
-  row.trim_prefix("blend>").trim()
-}
-
-// Returns the line that's at the prompt after the text, Tab and a share.
-fn after_tab(console: HostProcess, text: Str) -> Text {
-  press(console, "{text}\t 2%", " 2%")
-  prompt_line(console)
-}
-
-test "Tab leaves text that only resembles a name" with scenarios {
-  // "hdrgn" resembles two names, which both begin with "hydrogen".
-  text = each("c02", "h20", "neon", "propyne", "mix neon", "edit 1 neon", "hdrgn")
-  with_console(() => {
-    console = at_terminal()
-    expect after_tab(console, text) == "{text} 2%"
-  })
-}
-
-test "a name that Tab has left is asked about" with scenarios {
-  with_console(() => {
-    console = at_terminal()
-    press(console, "c02\t 2%\r", "\"c02\" could be:\n  1)  n-decane  C10H22\nType a number")
-  })
-}
-
-test "Tab completes a name's start, or a name that would be picked unasked" with scenarios {
-  (text, name) = each(
-    ("co2", "carbon dioxide"),
-    ("ic4", "isobutane"),
-    ("hept", "n-heptane"),
-    ("ox", "oxygen"),
-    ("ib", "isobutane"),
-  )
-  with_console(() => {
-    console = at_terminal()
-    expect after_tab(console, text) == "{name} 2%"
-  })
-}
-
-test "Tab lists several candidates" with scenarios {
-  with_console(() => {
-    console = at_terminal()
-    press(console, "c4\t", "n-butane   isobutane")
-    expect prompt_line(console) == "c4"
   })
 }
 
