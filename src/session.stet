@@ -1,4 +1,6 @@
 // One sitting at the console: it runs each typed line against the sheet, and prints the answer.
+part session/saving
+
 import io
 import printf
 import ./blend { Blend }
@@ -425,19 +427,6 @@ fn Session.unmix(edit self) {
   Console.print(report.sheet_text(@sheet))
 }
 
-fn Session.save(edit self, given: storage.Name?, overwrites: Bool) {
-  name = given
-    else @saved?.name
-    else fail Refused { message: "this sheet has no name yet; type \"save SHEET\"" }
-  @saved = if overwrites {
-    storage.overwrite(name, @sheet)
-  } else {
-    storage.save(name, @sheet, @saved)
-  }
-
-  Console.print("saved {printf.replace_control_chars(name)}")
-}
-
 fn Session.refuse(edit self, message: Str) {
   @has_refused = true
   _ = Stdout.flush()  // This keeps the two streams in order when they go to one file.
@@ -457,12 +446,6 @@ fn print_catalog(name: Str) {
   components = lookup.search(name)
   if components.is_empty() { fail no_match(name) }
   Console.print(report.catalog_text(components))
-}
-
-fn print_sheets() {
-  names = storage.list()
-  if names.is_empty() { Console.print("(no saved sheets)") }
-  for name in names { Console.print(printf.replace_control_chars(name)) }
 }
 
 fn no_match(name: Str) -> Refused {

@@ -1,0 +1,21 @@
+// Starting, opening and saving a sheet.
+part of session
+
+fn Session.save(edit self, given: storage.Name?, overwrites: Bool) {
+  name = given
+    else @saved?.name
+    else fail Refused { message: "this sheet has no name yet; type \"save SHEET\"" }
+  @saved = if overwrites {
+    storage.overwrite(name, @sheet)
+  } else {
+    storage.save(name, @sheet, @saved)
+  }
+
+  Console.print("saved {printf.replace_control_chars(name)}")
+}
+
+fn print_sheets() {
+  names = storage.list()
+  if names.is_empty() { Console.print("(no saved sheets)") }
+  for name in names { Console.print(printf.replace_control_chars(name)) }
+}
