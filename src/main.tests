@@ -1,7 +1,6 @@
 // These tests run the real main on a simulated machine.
 import server/scenarios {
-  CommandResult, HostProcess, becomes_true, read_file, remove_file, run_command, start_command,
-  write_file,
+  CommandResult, HostProcess, becomes_true, read_file, run_command, start_command, write_file,
 }
 import ./console { at_terminal, paste, piped, press, screen, stopped_at, typed, with_console }
 
@@ -157,47 +156,6 @@ test "a reader that goes away ends the console with 141" with scenarios {
   })
 }
 
-test "after a refused save, the changes still count as unsaved" with scenarios {
-  with_console(() => {
-    _ = piped(["ar 1%", "save a"])
-    console = at_terminal()
-    press(console, "c1 5%\r", "line 1: methane")
-    press(console, "save a\r", "already a sheet")
-    press(console, "quit\r", "unsaved changes")
-    press(console, "save b\r", "saved b")
-    console.type_text("quit\r")
-    expect console.wait_for_exit(1s) == 0
-    expect piped(["open b"]).stdout.starts_with("1  methane  5%\n")
-  })
-}
-
-test "at a terminal, unsaved changes are only discarded when asked twice running" with scenarios {
-  with_console(() => {
-    (keys, done) = each(("new\r", "started an empty sheet"), ("open a\r", "1  argon"))
-    _ = piped(["ar 1%", "save a"])
-    console = at_terminal()
-    press(console, "c1 5%\r", "line 1: methane")
-    press(console, keys, "unsaved changes")
-    press(console, "show\r", "1  methane")
-    press(console, "{keys}c2 5%\r", "line 2: ethane")
-    press(console, "{keys}{keys}", done)
-    console.type_text("quit\r")
-    expect console.wait_for_exit(1s) == 0
-  })
-}
-
-test "leaving a terminal with unsaved changes takes two tries" with scenarios {
-  with_console(() => {
-    keys = each("quit\r", "\u{4}")
-    console = at_terminal()
-    press(console, "c1 5%\r", "line 1: methane")
-    press(console, keys, "unsaved changes")
-    expect console.wait_for_exit(1s) is none
-    console.type_text(keys)
-    expect console.wait_for_exit(1s) == 0
-  })
-}
-
 test "pasted lines are entered one by one" with scenarios {
   with_console(() => {
     console = at_terminal()
@@ -220,18 +178,6 @@ test "a terminal that can't edit lines still takes them" with scenarios {
   with_console(() => {
     console = start_command("TERM=dumb", has_terminal: true)
     press(console, "c1 5%\r", "line 1: methane 5%")
-  })
-}
-
-test "after Ctrl-C, a warning about unsaved changes is given afresh" with scenarios {
-  with_console(() => {
-    console = at_terminal()
-    press(console, "c1 5%\r", "line 1: methane")
-    press(console, "\u{4}", "unsaved changes")
-    press(console, "c2\u{3}", "c2^C")
-    console.type_text("\u{4}")
-    expect console.wait_for_exit(1s) is none
-    press(console, "show\r", "1  methane")
   })
 }
 
@@ -483,12 +429,6 @@ test "a sheet that finish refuses isn't mixed, whatever the gas" with scenarios 
 
     expect piped(["c1 100%", "n2 0 mol", "mix {gas} 10%"])
       == piped(["c1 100%", "n2 0 mol", "finish"])
-  })
-}
-
-test "a mix is an unsaved change" with scenarios {
-  with_console(() => {
-    expect typed(["c1 100%", "save a", "mix h2 5%", "new"]).stderr.contains("unsaved changes")
   })
 }
 
@@ -934,63 +874,6 @@ test "a sheet that's saved as c6+ can be mixed in" with scenarios {
   with_console(() => {
     result = piped(["c6+ 100%", "save c6+", "new", "c1 100%", "mix sheet c6+ 1%"])
     expect result.exit_code == 0 and result.stdout.contains("mixed in 1% sheet c6+\n")
-  })
-}
-
-const unsaved_warning =
-  "error: the sheet has unsaved changes; \"save\" it, or do that again to discard them"
-
-fn with_saved_methane() -> HostProcess {
-  console = at_terminal()
-  press(console, "c1 100%\rsave u\r", "saved u")
-  console
-}
-
-test "leaving takes two tries once the sheet's file is deleted" with scenarios {
-  keys = each("quit\r", "\u{4}")
-  has_tried_to_save = each(false, true)
-  with_console(() => {
-    console = with_saved_methane()
-    remove_file("u.sheet")
-    if has_tried_to_save { press(console, "save\r", "something else has changed") }
-    press(console, keys, "unsaved changes")
-    expect console.wait_for_exit(1s) is none
-    expect console.terminal_output().contains(unsaved_warning)
-    console.type_text(keys)
-    expect console.wait_for_exit(1s) == 0
-  })
-}
-
-test "it takes one again after save!" with scenarios {
-  with_console(() => {
-    console = with_saved_methane()
-    remove_file("u.sheet")
-    press(console, "save! u\r", "save! u\nsaved u")
-    console.type_text("quit\r")
-    expect console.wait_for_exit(1s) == 0
-  })
-}
-
-test "new warns if another console has replaced the sheet's file, and not otherwise"
-    with scenarios {
-  with_console(() => {
-    console = with_saved_methane()
-    expect piped(["c2 100%", "save! u"]).exit_code == 0
-    press(console, "new\r", "unsaved changes")
-    press(console, "show\r", "1  methane  100%")
-    press(console, "save! u\r", "save! u\nsaved u")
-    press(console, "new\r", "started an empty sheet")
-  })
-}
-
-test "a script isn't warned about a file that has gone" with scenarios {
-  with_console(() => {
-    script = start_command("")
-    script.type_text("c1 100%\nsave u\n")
-    expect becomes_true(1s, () => script.stdout().contains("saved u"))
-    remove_file("u.sheet")
-    script.type_text("{each("new\n", "")}quit\n")
-    expect script.wait_for_exit(1m) == 0 and script.stderr() == ""
   })
 }
 

@@ -1,5 +1,5 @@
 // One sitting at the console: it runs each typed line against the sheet, and prints the answer.
-part session/saving
+part session/saving, session/unsaved
 
 import io
 import printf
@@ -226,16 +226,6 @@ fn Session.answer_or_run(edit self, typed: Str) {
   }
 
   @run(command)
-}
-
-// A script isn't warned, since it couldn't ask a second time.
-fn Session.needs_warning(self, command: Command) -> Bool {
-  @is_interactive and command is :new | :open(_) | :quit and not @is_saved()
-}
-
-fn Session.is_saved(self) -> Bool {
-  saved = @saved else return @sheet == Sheet.new()
-  saved.sheet == @sheet and saved.is_intact()
 }
 
 fn Session.choose(edit self, number: Int) {

@@ -1,5 +1,4 @@
 // Two consoles share a folder and take turns, and each is compared with a plain model of NOTES.md.
-import file_details
 import system { FakeDisk, FakeStdout }
 import ./samples { percent }
 import ./sheet { Amount, Tolerance }
@@ -258,69 +257,6 @@ test "they agree after any two steps on a sheet that both have opened" {
     (true, :save(none, false)),
     (false, :save(:a, false)),
   ])
-}
-
-test "they agree on the warning, whatever the other has done to a sheet that's saved" {
-  discard: Step = each(:new, :open(:a), :open(:b))
-  compare([
-    (true, :add(:methane, :half)),
-    (true, :save(:a, false)),
-    (false, each(steps)),
-    (false, each(steps)),
-    (true, discard),
-    (true, discard),
-  ])
-}
-
-// What can become of a saved sheet's file behind the console's back.
-table Fate   | is_lost: Bool {
-  left_alone | false
-  put_back   | false
-  deleted    | true
-  renamed    | true
-  emptied    | true
-  edited     | true
-  added_to   | true
-  unreadable | true
-  now_folder | true
-  now_pipe   | true
-}
-
-fn Fate.befall(self, path: Path) {
-  contents = io.read_text(path)
-  if self != :left_alone { io.remove(path) }
-  match self {
-    :left_alone | :deleted => {}
-    :put_back => io.save(path, contents)
-    :renamed => io.save("other.sheet", contents)
-    :emptied => io.save(path, "")
-    :edited => io.save(path, contents.replace("0.01", "0.02"))
-    :added_to => io.save(path, contents + "]")
-    :unreadable => {
-      io.save(path, contents)
-      Fs.denied = ["a.sheet"]
-    }
-    :now_folder => io.make_folders(path)
-    :now_pipe => file_details.make_pipe(path, 0o600)
-  }
-}
-
-test "a sheet is discarded at once if its file is intact, and otherwise at the second try" {
-  var session = Session.new(true)
-  start = each("c1 5%\nsave a", "save a", "c1 5%\nsave a\nnew\nopen a")
-  session.enter_lines("save b\n{start}")
-  before = copy session.sheet
-  fate = each(Fate.all)
-  fate.befall("a.sheet")
-
-  discard = each("new", "open b", "quit")
-  if fate.is_lost {
-    session.enter(discard)
-    expect session.has_refused and not session.has_quit and session.sheet == before
-  }
-
-  session.enter(discard)
-  expect not session.has_refused
 }
 
 const mixing_steps: List<Step> = [
