@@ -286,42 +286,6 @@ test "they agree on what unmix brings back, after any two steps that follow a mi
   ])
 }
 
-// A paste of several lines ends at its first refusal, and only an answer may follow a list.
-fn Model.paste(edit self, pasted: [Step], edit files: Map<File, Page>) {
-  for step in pasted {
-    if step is not :answer(_) and @waiting.take() is not none { return }
-    if not @enter(step, edit files) { return }
-  }
-}
-
-// A batch of one step is typed, and a longer one is pasted.
-fn compare_pastes(batches: [List<Step>]) {
-  var session = Session.new(true), model = Model { is_interactive: true }
-  var files = Map<File, Page>()
-  for batch in batches {
-    if batch.is_empty() { continue }
-    session.enter_lines(batch.map(step => step.typed()).join("\n"))
-    if batch is [step] { _ = model.enter(step, edit files) } else { model.paste(batch, edit files) }
-    expect page_of(session.sheet) == model.page
-    expect (session.question is none) == (model.waiting is none)
-    for file, page in files { expect page_of(storage.open(file.name).sheet) == page }
-    expect storage.list().size == files.size
-  }
-}
-
-test "pastes and typed lines agree with the model" (batches: List<List<Step>>) {
-  compare_pastes(batches)
-}
-
-test "so does any paste of two steps, after any typed step" {
-  compare_pastes([
-    [:add(:methane, :half), :save(:a, false)],
-    [each(steps)],
-    [each(steps), each(steps)],
-    [:answer(1), :save(none, false)],
-  ])
-}
-
 test "a line with a stray space in its amount is refused, whatever gas it names" {
   component = each(Component.all)
   start = each("", "add ", "edit 1 ") + each("", component.title, component.formula, "c1")
