@@ -45,59 +45,6 @@ test "lines are edited and removed by number" with scenarios {
   })
 }
 
-test "an ambiguous name lists its candidates, and a number picks one" with scenarios {
-  with_console(() => {
-    expect piped(["iso 2%", "2"]) == CommandResult {
-      stdout: """
-        "iso" could be:
-          1)  isobutane   C4H10
-          2)  isopentane  C5H12
-        Type a number, or an empty line for none.
-        line 1: isopentane 2% (total 2%)
-
-        """,
-    }
-
-    expect piped(["c1 1%", "edit 1 c4 3%", "1"]).stdout
-      .ends_with("line 1: n-butane 3% (total 3%)\n")
-  })
-}
-
-test "a number that isn't listed stops a script, and leaves a typed question open" with scenarios {
-  lines = ["iso 2%", each("0", "3", "-9223372036854775808"), "1"]
-  with_console(() => {
-    refusal = "error: choose a number from 1 to 2\n"
-    result = typed(lines)
-    expect result.stderr == refusal
-    expect result.stdout.ends_with("line 1: isobutane 2% (total 2%)\n")
-
-    listed = typed(lines[..1]).stdout
-    expect piped(lines)
-      == CommandResult { exit_code: 1, stdout: listed, stderr: refusal + stopped_at(2) }
-  })
-}
-
-test "a choice can't put a component on a second line" with scenarios {
-  with_console(() => {
-    expect piped(["isob 1%", "iso 2%", "1"]).stderr.starts_with("error: isobutane is already on")
-  })
-}
-
-test "an unanswered question is reported, and only a typed command still runs" with scenarios {
-  with_console(() => {
-    dropped = "error: nothing was chosen for \"iso\", so the sheet is unchanged\n"
-    listed = typed(["iso 2%"]).stdout
-    for (after, lines_read) in [("", 1), ("\n", 1), ("\n\n", 2), ("\nargon 1%", 2), ("\nquit", 2)] {
-      expect piped(["iso 2%{after}"])
-        == CommandResult { exit_code: 1, stdout: listed, stderr: dropped + stopped_at(lines_read) }
-    }
-
-    result = typed(["iso 2%", "argon 1%", "1"])
-    expect result.stderr.starts_with(dropped)
-    expect result.stdout.ends_with("line 1: argon 1% (total 1%)\n")
-  })
-}
-
 table Mistake | typed: Str         | message: Str {
   twice       | "ch4 5%"           | "methane is already on line 1; change it with \"edit 1 SHARE\""
   unknown     | "xenon 5%"         | "no component matches \"xenon\"; \"catalog\" lists them all"

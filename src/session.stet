@@ -1,5 +1,5 @@
 // One sitting at the console: it runs each typed line against the sheet, and prints the answer.
-part session/pastes, session/saving, session/unsaved
+part session/pastes, session/questions, session/saving, session/unsaved
 
 import io
 import printf
@@ -27,12 +27,6 @@ pub type Session {
 
 // Where a line goes once its component is known.
 type Place = end | line(number: Int)
-
-// What to do with a component once it's known.
-type Purpose = put(Place, Share) | mix(Dose)
-
-// A line that's waiting for the user to choose its component.
-type Question { purpose: Purpose, name: Text, candidates: List<Component> }
 
 type Refused { message: Text }
 
@@ -168,12 +162,6 @@ pub fn Session.enter(edit self, typed: Str) {
   }
 }
 
-// Gives up on the line that's waiting for a choice, if there is one.
-fn Session.drop_question(edit self) {
-  question = @question.take() else return
-  @refuse("nothing was chosen for \"{question.name}\", so the sheet is unchanged")
-}
-
 // Anything but a number leaves a question unanswered, and runs as usual. So the sheet can't change
 // while a question is open.
 fn Session.answer_or_run(edit self, typed: Str) {
@@ -190,18 +178,6 @@ fn Session.answer_or_run(edit self, typed: Str) {
   }
 
   @run(command)
-}
-
-fn Session.choose(edit self, number: Int) {
-  claim if succeeds { is_choice(number, old @question, old @sheet, @sheet) }
-
-  question = copy @question else fail SyntaxError.not_understood
-  if not (1 <= number <= question.candidates.size) {
-    fail Refused { message: "choose a number from 1 to {question.candidates.size}" }
-  }
-
-  @question = none
-  @apply(question.purpose, question.candidates[number - 1])
 }
 
 fn Session.run(edit self, command: Command) {
@@ -267,34 +243,6 @@ fn Session.run(edit self, command: Command) {
     :sheets => print_sheets()
     :help => Console.print(commands.help_text())
     :quit => @has_quit = true
-  }
-}
-
-fn Session.apply_named(edit self, purpose: Purpose, name: Str) {
-  claim if succeeds {
-    is_applied_or_asked(old @sheet, self, purpose, name, lookup.find(name))
-  }
-
-  match lookup.find(name) {
-    :sure(component) => @apply(purpose, component)
-    :candidates(candidates) => {
-      Console.print(report.candidates_text(name, candidates))
-      @question = Question { purpose, name, candidates }
-    }
-    :unknown if lookup.is_c6_plus(name) => {
-      fail Refused { message: "C6+ is three components, so it can only be added as new lines" }
-    }
-    :unknown => fail no_match(name)
-  }
-}
-
-fn Session.apply(edit self, purpose: Purpose, component: Component) {
-  claim if succeeds { is_applied(old @sheet, @sheet, purpose, component) }
-  claim if fails { @sheet == old @sheet and @before_mix == old @before_mix }
-
-  match purpose {
-    :put(place, share) => @put(place, Line { component, share })
-    :mix(dose) => @mix(Blend.pure(component), component.title, dose)
   }
 }
 
