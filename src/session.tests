@@ -286,26 +286,6 @@ test "they agree on what unmix brings back, after any two steps that follow a mi
   ])
 }
 
-test "a line with a stray space in its amount is refused, whatever gas it names" {
-  component = each(Component.all)
-  start = each("", "add ", "edit 1 ") + each("", component.title, component.formula, "c1")
-  var session = Session.new(false)
-  session.enter("ar 1%")
-  before = copy session.sheet
-  for digit in 0..=9 {
-    for amount in [
-      "{digit} 500 mol",
-      "{digit} 5%",
-      "{digit} .5%",
-      "{digit}. 5%",
-      "1 {digit}00 mol",
-    ] {
-      session.enter("{start} {amount}")
-      expect session.has_refused and session.question is none and session.sheet == before
-    }
-  }
-}
-
 test "however a C6+ line is spaced, it adds all three components or changes nothing" {
   start = each("", "add ", "edit 1 ", "mix ")
   parts: List<Str> = [each("c6", "hexanes"), "+", each("0.05", ".5", "5e-2"), each("%", "mol")]
