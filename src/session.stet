@@ -1,5 +1,10 @@
 // One sitting at the console: it runs each typed line against the sheet, and prints the answer.
-part session/lines, session/pastes, session/questions, session/saving, session/unsaved
+part session/c6_plus_line
+part session/lines
+part session/pastes
+part session/questions
+part session/saving
+part session/unsaved
 
 import io
 import printf

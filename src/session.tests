@@ -285,17 +285,3 @@ test "they agree on what unmix brings back, after any two steps that follow a mi
     (true, :save(none, false)),
   ])
 }
-
-test "however a C6+ line is spaced, it adds all three components or changes nothing" {
-  start = each("", "add ", "edit 1 ", "mix ")
-  parts: List<Str> = [each("c6", "hexanes"), "+", each("0.05", ".5", "5e-2"), each("%", "mol")]
-  var session = Session.new(false)
-  session.enter("ar 100%")
-  before = copy session.sheet
-  session.enter(start + parts.map(part => part + each("", " ")).join(""))
-  expect session.question is none
-  if session.sheet != before {
-    expect session.sheet.lines.map(line => line.component)
-      == [:argon, :n_hexane, :n_heptane, :n_octane]
-  }
-}
