@@ -1,5 +1,5 @@
 // One sitting at the console: it runs each typed line against the sheet, and prints the answer.
-part session/c6_plus_line
+part session/c6_plus_line, session/mixes
 part session/lines
 part session/pastes
 part session/questions
@@ -248,27 +248,6 @@ fn Session.run(edit self, command: Command) {
   }
 }
 
-fn Session.mix(edit self, added: Blend, title: Str, dose: Dose) {
-  claim if succeeds {
-    is_mixed(old @sheet, @sheet, added, dose) and @before_mix == old @sheet
-  }
-
-  claim if fails { @sheet == old @sheet and @before_mix == old @before_mix }
-
-  mixer = Mixer(blend.normalize(@sheet), added, @sheet.tolerance)
-  share = match dose {
-    :share(given) => given
-    :target(target) => targets.find_share(mixer, target) catch OutOfReach(nearest) {
-      fail Refused { message: report.out_of_reach_text(title, target.figure, nearest) }
-    }
-  }
-
-  mixed = mixer.mix(share)
-  @before_mix = replace(edit @sheet, mixed)
-  Console.print("mixed in {report.percent_text(share.units)} {title}")
-  Console.print(report.sheet_text(@sheet))
-}
-
 fn Session.unmix(edit self) {
   claim @before_mix is none and @sheet.tolerance == old @sheet.tolerance
   claim if old @before_mix is some(earlier) {
@@ -287,13 +266,6 @@ fn Session.refuse(edit self, message: Str) {
   @has_refused = true
   _ = Stdout.flush()  // This keeps the two streams in order when they go to one file.
   io.print_error("error: {message}")
-}
-
-fn saved_blend(name: storage.Name) -> Blend {
-  sheet = storage.open(name).sheet
-  blend.normalize(sheet) catch refusal {
-    fail Refused { message: "in sheet \"{name}\", {report.refusal_text(sheet, refusal)}" }
-  }
 }
 
 fn print_catalog(name: Str) {

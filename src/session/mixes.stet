@@ -1,0 +1,30 @@
+// Mixes a component or a saved sheet into the sheet.
+part of session
+
+fn Session.mix(edit self, added: Blend, title: Str, dose: Dose) {
+  claim if succeeds {
+    is_mixed(old @sheet, @sheet, added, dose) and @before_mix == old @sheet
+  }
+
+  claim if fails { @sheet == old @sheet and @before_mix == old @before_mix }
+
+  mixer = Mixer(blend.normalize(@sheet), added, @sheet.tolerance)
+  share = match dose {
+    :share(given) => given
+    :target(target) => targets.find_share(mixer, target) catch OutOfReach(nearest) {
+      fail Refused { message: report.out_of_reach_text(title, target.figure, nearest) }
+    }
+  }
+
+  mixed = mixer.mix(share)
+  @before_mix = replace(edit @sheet, mixed)
+  Console.print("mixed in {report.percent_text(share.units)} {title}")
+  Console.print(report.sheet_text(@sheet))
+}
+
+fn saved_blend(name: storage.Name) -> Blend {
+  sheet = storage.open(name).sheet
+  blend.normalize(sheet) catch refusal {
+    fail Refused { message: "in sheet \"{name}\", {report.refusal_text(sheet, refusal)}" }
+  }
+}
