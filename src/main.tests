@@ -90,10 +90,3 @@ test "a terminal that can't edit lines still takes them" with scenarios {
     press(console, "c1 5%\r", "line 1: methane 5%")
   })
 }
-
-test "unmix brings back the units, and leaves the tolerance alone" with scenarios {
-  with_console(() => {
-    expect piped(["c1 5 mol", "mix n2 1%", "tolerance 2", "save a", "unmix"]).stdout
-      .ends_with("saved a\n1  methane  5 mol\ntotal 5 mol, tolerance 2%\n")
-  })
-}

@@ -1,5 +1,5 @@
 // One sitting at the console: it runs each typed line against the sheet, and prints the answer.
-part session/c6_plus_line, session/mixes
+part session/c6_plus_line, session/mixes, session/unmix
 part session/lines
 part session/pastes
 part session/questions
@@ -246,20 +246,6 @@ fn Session.run(edit self, command: Command) {
     :help => Console.print(commands.help_text())
     :quit => @has_quit = true
   }
-}
-
-fn Session.unmix(edit self) {
-  claim @before_mix is none and @sheet.tolerance == old @sheet.tolerance
-  claim if old @before_mix is some(earlier) {
-    succeeds and @sheet.lines == earlier.lines
-  } else {
-    fails and @sheet == old @sheet
-  }
-
-  var earlier = @before_mix.take() else fail Refused { message: "there's no mix to take back" }
-  earlier.tolerance = @sheet.tolerance
-  @sheet = earlier
-  Console.print(report.sheet_text(@sheet))
 }
 
 fn Session.refuse(edit self, message: Str) {

@@ -245,7 +245,7 @@ const steps: List<Step> = [
   :open(:b),
 ]
 
-test "they agree after any two steps on a sheet that both have opened" {
+test "two consoles agree with the model after any two steps on a sheet that both have opened" {
   is_second = each(false, true)
   compare([
     (false, :add(:methane, :half)),
@@ -256,32 +256,5 @@ test "they agree after any two steps on a sheet that both have opened" {
     (each(false, true), each(steps)),
     (true, :save(none, false)),
     (false, :save(:a, false)),
-  ])
-}
-
-const mixing_steps: List<Step> = [
-  :add(:methane, :moles),
-  :add_c6_plus(:half),
-  :change(1, none, :half),
-  :change(0, none, :half),
-  :mix(:butane),
-  :mix_c4,
-  :mix_sheet(:a),
-  :mix_sheet(:b),
-  :unmix,
-  :mistake,
-]
-
-test "they agree on what unmix brings back, after any two steps that follow a mix" {
-  compare([
-    (true, :add(:methane, :moles)),
-    (true, :add(:butane, :moles)),
-    (true, :save(:a, false)),
-    (true, :mix(:methane)),
-    (true, each(steps + mixing_steps)),
-    (true, each(steps + mixing_steps)),
-    (true, :unmix),
-    (true, :unmix),
-    (true, :save(none, false)),
   ])
 }
