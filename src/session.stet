@@ -1,9 +1,12 @@
 // One sitting at the console: it runs each typed line against the sheet, and prints the answer.
-part session/c6_plus_line, session/mixes, session/unmix
+part session/c6_plus_line
+part session/errors
 part session/lines
+part session/mixes
 part session/pastes
 part session/questions
 part session/saving
+part session/unmix
 part session/unsaved
 
 import io
@@ -29,8 +32,6 @@ pub type Session {
   pub readonly has_refused: Bool = false,  // Whether the last line got an error.
   pub readonly has_quit: Bool = false,
 }
-
-type Refused { message: Text }
 
 pub fn Session.new(is_interactive: Bool) -> Session {
   Session { is_interactive, sheet: Sheet.new() }
@@ -155,11 +156,11 @@ pub fn Session.enter(edit self, typed: Str) {
   @answer_or_run(typed) catch failure {
     @refuse(match failure {
       SyntaxError(mistake) => mistake.message()
-      EditError(mistake) => edit_error_text(mistake)
+      EditError(mistake) => mistake.message()
       blend.Refusal(refusal) => report.refusal_text(@sheet, refusal)
       storage.Problem(problem) => problem.message()
       io.Error(reason) => reason.unquoted()
-      Refused(refused) => refused.message
+      SessionError(mistake) => mistake.message()
     })
   }
 }
@@ -174,9 +175,7 @@ fn Session.answer_or_run(edit self, typed: Str) {
   command = commands.parse(typed)
   if @needs_warning(command) and warned_about != command {
     @warned_about = command
-    fail Refused {
-      message: "the sheet has unsaved changes; \"save\" it, or do that again to discard them",
-    }
+    fail SessionError.unsaved_changes
   }
 
   @run(command)
@@ -248,29 +247,10 @@ fn Session.run(edit self, command: Command) {
   }
 }
 
-fn Session.refuse(edit self, message: Str) {
-  @has_refused = true
-  _ = Stdout.flush()  // This keeps the two streams in order when they go to one file.
-  io.print_error("error: {message}")
-}
-
 fn print_catalog(name: Str) {
   components = lookup.search(name)
-  if components.is_empty() { fail no_match(name) }
+  if components.is_empty() { fail SessionError.no_match(name) }
   Console.print(report.catalog_text(components))
-}
-
-fn no_match(name: Str) -> Refused {
-  Refused { message: "no component matches \"{name}\"; \"catalog\" lists them all" }
-}
-
-fn edit_error_text(mistake: EditError) -> Text {
-  match mistake {
-    :no_such_line(number) => "there's no line {number}"
-    :duplicate(component, number) => {
-      "{component.title} is already on line {number}; change it with \"edit {number} SHARE\""
-    }
-  }
 }
 
 // Whether the command has made its own change to the sheet, and no other. What "open", "unmix" or a

@@ -16,6 +16,15 @@ pub data Line { component: Component, share: Share }
 // Lines are numbered from 1, as the user sees them.
 pub type EditError = no_such_line(number: Int) | duplicate(component: Component, number: Int)
 
+pub fn EditError.message(self) -> Text {
+  match self {
+    :no_such_line(number) => "there's no line {number}"
+    :duplicate(component, number) => {
+      "{component.title} is already on line {number}; change it with \"edit {number} SHARE\""
+    }
+  }
+}
+
 pub type Sheet { pub tolerance: Tolerance, pub readonly lines: List<Line> }
   // No component is on two lines.
   // allow(slow-guard): a list that is longer than the catalog soon repeats, which ends the test.

@@ -14,8 +14,7 @@ fn Session.add_c6_plus(edit self, share: Share) {
     @sheet == old @sheet and @before_mix == old @before_mix and Console.print never called
   }
 
-  lines = c6_plus.split(share)
-    else fail Refused { message: "a C6+ share can have up to 8 decimals" }
+  lines = c6_plus.split(share) else fail SessionError.c6_plus_decimals
 
   // Any of the three may be a repeat, so nothing is kept or printed until they've all been added.
   var longer = @sheet, answers = List<Text>()

@@ -12,7 +12,7 @@ fn Session.mix(edit self, added: Blend, title: Str, dose: Dose) {
   share = match dose {
     :share(given) => given
     :target(target) => targets.find_share(mixer, target) catch OutOfReach(nearest) {
-      fail Refused { message: report.out_of_reach_text(title, target.figure, nearest) }
+      fail SessionError.out_of_reach(title, target.figure, nearest)
     }
   }
 
@@ -24,7 +24,5 @@ fn Session.mix(edit self, added: Blend, title: Str, dose: Dose) {
 
 fn saved_blend(name: storage.Name) -> Blend {
   sheet = storage.open(name).sheet
-  blend.normalize(sheet) catch refusal {
-    fail Refused { message: "in sheet \"{name}\", {report.refusal_text(sheet, refusal)}" }
-  }
+  blend.normalize(sheet) catch refusal { fail SessionError.in_saved_sheet(name, sheet, refusal) }
 }

@@ -28,7 +28,7 @@ pub fn Session.enter_lines(edit self, typed: Str) {
   for index, line in lines {
     is_any_left = @is_left_unanswered(line) or index + 1 < lines.size
     @enter_scripted(line)
-    if @has_refused and is_any_left { @refuse("the rest of the paste was left out") }
+    if @has_refused and is_any_left { @refuse(SessionError.paste_cut_short.message()) }
     if @has_refused or @has_quit { return }
   }
 }

@@ -18,10 +18,8 @@ fn Session.apply_named(edit self, purpose: Purpose, name: Str) {
       Console.print(report.candidates_text(name, candidates))
       @question = Question { purpose, name, candidates }
     }
-    :unknown if lookup.is_c6_plus(name) => {
-      fail Refused { message: "C6+ is three components, so it can only be added as new lines" }
-    }
-    :unknown => fail no_match(name)
+    :unknown if lookup.is_c6_plus(name) => fail SessionError.c6_plus_as_one
+    :unknown => fail SessionError.no_match(name)
   }
 }
 
@@ -30,7 +28,7 @@ fn Session.choose(edit self, number: Int) {
 
   question = copy @question else fail SyntaxError.not_understood
   if not (1 <= number <= question.candidates.size) {
-    fail Refused { message: "choose a number from 1 to {question.candidates.size}" }
+    fail SessionError.not_listed(question.candidates.size)
   }
 
   @question = none
@@ -40,7 +38,7 @@ fn Session.choose(edit self, number: Int) {
 // Gives up on the line that's waiting for a choice, if there is one.
 fn Session.drop_question(edit self) {
   question = @question.take() else return
-  @refuse("nothing was chosen for \"{question.name}\", so the sheet is unchanged")
+  @refuse(SessionError.nothing_chosen(question.name).message())
 }
 
 fn Session.apply(edit self, purpose: Purpose, component: Component) {

@@ -2,9 +2,7 @@
 part of session
 
 fn Session.save(edit self, given: storage.Name?, overwrites: Bool) {
-  name = given
-    else @saved?.name
-    else fail Refused { message: "this sheet has no name yet; type \"save SHEET\"" }
+  name = given else @saved?.name else fail SessionError.unnamed_sheet
   @saved = if overwrites {
     storage.overwrite(name, @sheet)
   } else {

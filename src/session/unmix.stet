@@ -9,7 +9,7 @@ fn Session.unmix(edit self) {
     fails and @sheet == old @sheet
   }
 
-  var earlier = @before_mix.take() else fail Refused { message: "there's no mix to take back" }
+  var earlier = @before_mix.take() else fail SessionError.no_mix
   earlier.tolerance = @sheet.tolerance
   @sheet = earlier
   Console.print(report.sheet_text(@sheet))
