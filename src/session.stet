@@ -18,7 +18,7 @@ import ./commands { Command, Dose, SyntaxError }
 import ./lookup
 import ./mixing { Mixer, is_mixture }
 import ./report
-import ./sheet { EditError, Line, Share, Sheet }
+import ./sheet { EditError, Line, Share, Sheet, Tolerance }
 import ./storage
 import ./targets { OutOfReach }
 
@@ -173,11 +173,7 @@ fn Session.answer_or_run(edit self, typed: Str) {
   @drop_question()
 
   command = commands.parse(typed)
-  if @needs_warning(command) and warned_about != command {
-    @warned_about = command
-    fail SessionError.unsaved_changes
-  }
-
+  @warn_if_unsaved(command, warned_about)
   @run(command)
 }
 
@@ -199,48 +195,17 @@ fn Session.run(edit self, command: Command) {
     :blank => {}
     :add(name, share) if lookup.is_c6_plus(name) => @add_c6_plus(share)
     :add(name, share) => @apply_named(:put(:end, share), name)
-    :change(number, name, share) => {
-      current = @sheet.line(number).component
-      if name is some(typed) {
-        @apply_named(:put(:line(number), share), typed)
-      } else {
-        @put(:line(number), Line { component: current, share })
-      }
-    }
-    :remove(number) => {
-      removed = @sheet.remove(number)
-      @before_mix = none
-      Console.print(with_total("removed {report.line_text(number, removed)}", @sheet))
-    }
-    :mix(gas, dose) => {
-      _ = blend.normalize(@sheet)  // This sheet's own error comes before any about the other gas.
-      match gas {
-        :component(name) => @apply_named(:mix(dose), name)
-        :sheet(name) => @mix(saved_blend(name), "sheet {printf.replace_control_chars(name)}", dose)
-      }
-    }
+    :change(number, name, share) => @change_line(number, name, share)
+    :remove(number) => @remove_line(number)
+    :mix(gas, dose) => @mix_gas(gas, dose)
     :unmix => @unmix()
-    :tolerance(tolerance) => {
-      @sheet.tolerance = tolerance
-      Console.print("tolerance {report.percent_text(tolerance.units)}")
-    }
+    :tolerance(tolerance) => @set_tolerance(tolerance)
     :show => Console.print(report.sheet_text(@sheet))
     :finish => Console.print(report.blend_text(@sheet, blend.normalize(@sheet)))
     :catalog(name) => print_catalog(name)
-    :new => {
-      @sheet = Sheet.new()
-      @saved = none
-      @before_mix = none
-      Console.print("started an empty sheet")
-    }
+    :new => @start_new_sheet()
     :save(name, overwrites) => @save(name, overwrites)
-    :open(name) => {
-      saved = storage.open(name)
-      @sheet = saved.sheet
-      @saved = saved
-      @before_mix = none
-      Console.print(report.sheet_text(@sheet))
-    }
+    :open(name) => @open(name)
     :sheets => print_sheets()
     :help => Console.print(commands.help_text())
     :quit => @has_quit = true

@@ -1,4 +1,4 @@
-// Adds, edits and removes the sheet's lines.
+// Adds, edits and removes the sheet's lines, and sets its tolerance.
 part of session
 
 // Where a line goes once its component is known.
@@ -22,6 +22,27 @@ fn Session.put(edit self, place: Place, line: Line) {
 
   @before_mix = none
   Console.print(with_total(report.line_text(number, line), @sheet))
+}
+
+// The line keeps its component unless there's a name.
+fn Session.change_line(edit self, number: Int, name: Text?, share: Share) {
+  current = @sheet.line(number).component
+  if name is some(typed) {
+    @apply_named(:put(:line(number), share), typed)
+  } else {
+    @put(:line(number), Line { component: current, share })
+  }
+}
+
+fn Session.remove_line(edit self, number: Int) {
+  removed = @sheet.remove(number)
+  @before_mix = none
+  Console.print(with_total("removed {report.line_text(number, removed)}", @sheet))
+}
+
+fn Session.set_tolerance(edit self, tolerance: Tolerance) {
+  @sheet.tolerance = tolerance
+  Console.print("tolerance {report.percent_text(tolerance.units)}")
 }
 
 fn with_total(text: Str, sheet: Sheet) -> Text { "{text} (total {report.total_text(sheet)})" }

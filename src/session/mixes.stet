@@ -1,6 +1,14 @@
 // Mixes a component or a saved sheet into the sheet.
 part of session
 
+fn Session.mix_gas(edit self, gas: commands.Gas, dose: Dose) {
+  _ = blend.normalize(@sheet)  // This sheet's own error comes before any about the other gas.
+  match gas {
+    :component(name) => @apply_named(:mix(dose), name)
+    :sheet(name) => @mix(saved_blend(name), "sheet {printf.replace_control_chars(name)}", dose)
+  }
+}
+
 fn Session.mix(edit self, added: Blend, title: Str, dose: Dose) {
   claim if succeeds {
     is_mixed(old @sheet, @sheet, added, dose) and @before_mix == old @sheet

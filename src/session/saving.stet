@@ -1,6 +1,21 @@
 // Starting, opening and saving a sheet.
 part of session
 
+fn Session.start_new_sheet(edit self) {
+  @sheet = Sheet.new()
+  @saved = none
+  @before_mix = none
+  Console.print("started an empty sheet")
+}
+
+fn Session.open(edit self, name: storage.Name) {
+  saved = storage.open(name)
+  @sheet = saved.sheet
+  @saved = saved
+  @before_mix = none
+  Console.print(report.sheet_text(@sheet))
+}
+
 fn Session.save(edit self, given: storage.Name?, overwrites: Bool) {
   name = given else @saved?.name else fail SessionError.unnamed_sheet
   @saved = if overwrites {
