@@ -23,7 +23,6 @@ fn Session.add_c6_plus(edit self, share: Share) {
     answers.push(with_total(report.line_text(longer.lines.size, line), longer))
   }
 
-  @sheet = longer
-  @before_mix = none
+  @change_sheet(longer)
   for answer in answers { Console.print(answer) }
 }

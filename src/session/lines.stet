@@ -9,18 +9,19 @@ fn Session.put(edit self, place: Place, line: Line) {
     is_put(old @sheet, @sheet, place, line.component, line.share)
   }
 
+  var changed = @sheet
   number = match place {
     :end => {
-      @sheet.add(line)
-      @sheet.lines.size
+      changed.add(line)
+      changed.lines.size
     }
     :line(existing) => {
-      @sheet.replace(existing, line)
+      changed.replace(existing, line)
       existing
     }
   }
 
-  @before_mix = none
+  @change_sheet(changed)
   Console.print(with_total(report.line_text(number, line), @sheet))
 }
 
@@ -35,8 +36,9 @@ fn Session.change_line(edit self, number: Int, name: Text?, share: Share) {
 }
 
 fn Session.remove_line(edit self, number: Int) {
-  removed = @sheet.remove(number)
-  @before_mix = none
+  var changed = @sheet
+  removed = changed.remove(number)
+  @change_sheet(changed)
   Console.print(with_total("removed {report.line_text(number, removed)}", @sheet))
 }
 

@@ -24,8 +24,7 @@ fn Session.mix(edit self, added: Blend, title: Str, dose: Dose) {
     }
   }
 
-  mixed = mixer.mix(share)
-  @before_mix = replace(edit @sheet, mixed)
+  @change_sheet_by_mix(mixer.mix(share))
   Console.print("mixed in {report.percent_text(share.units)} {title}")
   Console.print(report.sheet_text(@sheet))
 }

@@ -2,17 +2,15 @@
 part of session
 
 fn Session.start_new_sheet(edit self) {
-  @sheet = Sheet.new()
+  @change_sheet(Sheet.new())
   @saved = none
-  @before_mix = none
   Console.print("started an empty sheet")
 }
 
 fn Session.open(edit self, name: storage.Name) {
   saved = storage.open(name)
-  @sheet = saved.sheet
+  @change_sheet(saved.sheet)
   @saved = saved
-  @before_mix = none
   Console.print(report.sheet_text(@sheet))
 }
 

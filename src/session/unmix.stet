@@ -1,5 +1,15 @@
-// Takes back the last mix.
+// Remembers the sheet from before a mix, for as long as "unmix" can bring it back.
 part of session
+
+// A change to the lines ends "unmix", which would otherwise undo that change as well.
+fn Session.change_sheet(edit self, take changed: Sheet) {
+  @sheet = changed
+  @before_mix = none
+}
+
+fn Session.change_sheet_by_mix(edit self, take mixed: Sheet) {
+  @before_mix = replace(edit @sheet, mixed)
+}
 
 fn Session.unmix(edit self) {
   claim @before_mix is none and @sheet.tolerance == old @sheet.tolerance
