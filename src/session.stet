@@ -5,6 +5,7 @@ part session/lines
 part session/mixes
 part session/pastes
 part session/questions
+part session/rules
 part session/saving
 part session/unmix
 part session/unsaved
@@ -38,119 +39,44 @@ pub fn Session.new(is_interactive: Bool) -> Session {
 }
 
 pub fn Session.enter(edit self, typed: Str) {
-  // A line that's typed in place of an answer first gets an error for the line that was waiting.
-  spec dropped = if (old @question) is not none and typed.trim().to_int() is none { 1 } else { 0 }
+  // Each rule that's named here is spelled out in session/rules.stet.
+  spec was = old self
 
-  // A line that's refused gets an error, and one that gets an error changes nothing.
-  claim if Session.answer_or_run failed _ { io.print_error.calls.size > dropped }
-  claim if io.print_error.calls.size > dropped {
-    @sheet == old @sheet and @saved == old @saved and @has_quit == old @has_quit
-  }
-
-  claim if io.print_error.calls.size > dropped { @before_mix == old @before_mix }
+  // Errors
   claim @has_refused == (io.print_error called)
+  claim if Session.answer_or_run failed _ { has_own_error(typed, was) }
+  claim refused_line_changes_nothing(typed, was, self)
 
-  // What runs is what was typed, on the sheet as it stands.
-  claim before Session.run(session, command) {
-    commands.parse(typed) == command and session.sheet == old @sheet
-  }
-
+  // Commands and answers
+  claim before Session.run(session, command) { runs_as_typed(typed, was, session, command) }
   claim before Session.choose(_, number) { typed.trim().to_int() == number }
+  claim command_makes_only_its_change(typed, was, self)
+  claim answer_makes_only_its_change(typed, was, self)
 
-  // Nothing but its own change is made to the sheet, before the command or after it.
-  claim if typed.trim().to_int() is some(number) and not (io.print_error called) {
-    is_choice(number, old @question, old @sheet, @sheet)
-  }
+  // Figures
+  claim finish_prints_blend_or_reason(typed, was.sheet)
+  claim before report.figures_text(_) { has_one_unit(was.sheet) }
 
-  claim if typed.trim().to_int() is none
-      and commands.parse(typed) returns command
-      and io.print_error.calls.size == dropped {
-    is_change_by(command, old @sheet, self)
-  }
+  // Mixing
+  claim saved_sheet_is_mixed_in_from_file(typed, was, self)
+  claim other_changes_end_unmix(was, self)
+  claim unmix_brings_back_lines_once(was, self)
 
-  // "unmix" brings back the lines from just before the last mix, once. It can't lose other work,
-  // since any other change to the lines forgets them.
-  claim if @before_mix != old @before_mix or @sheet.lines != old @sheet.lines {
-    if Session.mix returned _ { @before_mix == old @sheet } else { @before_mix is none }
-  }
-
-  claim if Session.unmix returned _ {
-    old @before_mix is some(earlier) and @sheet.lines == earlier.lines and @before_mix is none
-  }
-
-  // A saved sheet is mixed in as its file has it.
-  claim every storage.open(opened) returned saved {
-    if commands.parse(typed) is :mix(gas, dose) and io.print_error.calls.size == dropped {
-      gas == :sheet(opened)
-        and blend.normalize(saved.sheet) returns added
-        and is_mixed(old @sheet, @sheet, added, dose)
-    }
-  }
-
-  // The session remembers the file that it last read or wrote, and the sheet is the one it opened.
-  // A sheet that's only mixed in doesn't count.
-  claim every storage.open(_) returned saved {
-    if commands.parse(typed) is :mix(_, _) {
-      @saved == old @saved
-    } else {
-      @saved == saved and @sheet == saved.sheet
-    }
-  }
-
-  claim every storage.save(_, _, _) returned saved { @saved == saved }
-  claim every storage.overwrite(_, _) returned saved { @saved == saved }
-
-  // At a terminal, the sheet is only discarded unwarned if nothing would be lost.
-  claim before Session.run(_, command) {
-    if old @is_interactive and command is :new | :open(_) | :quit and old @warned_about != command {
-      if old @saved is some(saved) {
-        saved.sheet == old @sheet
-          and any io.read(path, _) returned contents { saved.is_file(path, contents) }
-      } else {
-        old @sheet == Sheet.new()
-      }
-    }
-  }
-
-  // A command only counts as warned about if this very line got the warning.
-  claim if @warned_about is some(command) {
-    commands.parse(typed) == command
-      and last io.print_error(printed) returned _
-      and printed.starts_with("error: the sheet has unsaved changes;")
-  }
-
-  // What's saved is this sheet, under the name that was typed or else its own.
+  // Saving and opening
   claim before storage.save(name, sheet, last) {
-    commands.parse(typed) is :save(given, false)
-      and name == (given else (old @saved)?.name)
-      and sheet == old @sheet
-      and last == old @saved
+    saves_as_typed(typed, was, name, sheet, overwrites: false) and last == was.saved
   }
 
   claim before storage.overwrite(name, sheet) {
-    commands.parse(typed) is :save(given, true)
-      and name == (given else (old @saved)?.name)
-      and sheet == old @sheet
+    saves_as_typed(typed, was, name, sheet, overwrites: true)
   }
 
-  // "finish" prints the blend, or else the reason and no figures.
-  claim if typed.trim().to_int() is none and commands.parse(typed) returns :finish {
-    if blend.normalize(old @sheet) returns mixture {
-      Console.print.calls.size == 1
-        and last Console.print(printed) returned _
-        and printed == report.blend_text(old @sheet, mixture)
-    } else {
-      Console.print never called
-        and blend.normalize(old @sheet) fails refusal
-        and last io.print_error(printed) returned _
-        and printed == "error: {report.refusal_text(old @sheet, refusal)}"
-    }
-  }
+  claim remembers_opened_file(typed, was, self)
+  claim remembers_saved_file(self)
 
-  // No line gets figures for a sheet that has both units.
-  claim before report.figures_text(_) {
-    every line in (old @sheet).lines { line.share.unit == (old @sheet).lines[0].share.unit }
-  }
+  // The unsaved warning
+  claim before Session.run(_, command) { loses_nothing_unwarned(command, was) }
+  claim warning_counts_only_if_just_given(typed, self)
 
   @has_refused = false
   @answer_or_run(typed) catch failure {
@@ -216,90 +142,4 @@ fn print_catalog(name: Str) {
   components = lookup.search(name)
   if components.is_empty() { fail SessionError.no_match(name) }
   Console.print(report.catalog_text(components))
-}
-
-// Whether the command has made its own change to the sheet, and no other. What "open", "unmix" or a
-// mix of a saved sheet brings in depends on more than the sheet, so those have claims of their own.
-spec fn is_change_by(command: Command, was: Sheet, now: Session) -> Bool {
-  match command {
-    :add(name, share) if lookup.is_c6_plus(name) => is_c6_plus_added(was, now.sheet, share)
-    :add(name, share) => is_applied_or_asked(was, now, :put(:end, share), name, lookup.find(name))
-    :change(number, some(name), share) =>
-      is_applied_or_asked(was, now, :put(:line(number), share), name, lookup.find(name))
-    :change(number, none, share) => 1 <= number <= was.lines.size
-      and is_put(was, now.sheet, :line(number), was.lines[number - 1].component, share)
-    :remove(number) => 1 <= number <= was.lines.size
-      and now.sheet.lines == was.lines.without(number - 1)
-      and now.sheet.tolerance == was.tolerance
-    :mix(:component(name), dose) =>
-      is_applied_or_asked(was, now, :mix(dose), name, lookup.find(name))
-    :mix(:sheet(_), _) | :unmix => now.sheet.tolerance == was.tolerance
-    :tolerance(tolerance) => now.sheet.tolerance == tolerance and now.sheet.lines == was.lines
-    :new => now.sheet.lines.is_empty() and now.sheet.tolerance == 0.01
-    :open(_) => true
-    :blank | :show | :finish | :catalog(_) | :save(_, _) | :sheets | :help | :quit =>
-      now.sheet == was
-  }
-}
-
-// Whether the waiting line got the candidate that has this number, and the share that was typed.
-spec fn is_choice(number: Int, question: Question?, was: Sheet, now: Sheet) -> Bool {
-  question is some(asked)
-    and 1 <= number <= asked.candidates.size
-    and is_applied(was, now, asked.purpose, asked.candidates[number - 1])
-}
-
-spec fn is_applied(was: Sheet, now: Sheet, purpose: Purpose, component: Component) -> Bool {
-  match purpose {
-    :put(place, share) => is_put(was, now, place, component, share)
-    :mix(dose) => is_mixed(was, now, Blend.pure(component), dose)
-  }
-}
-
-// Whether "finish" accepts `was`, and `now` is that with the share that was given or found mixed
-// in.
-spec fn is_mixed(was: Sheet, now: Sheet, added: Blend, dose: Dose) -> Bool {
-  opaque
-
-  now.tolerance == was.tolerance and blend.normalize(was) returns base and match dose {
-    :share(share) => is_mixture(now.lines, base, added, share.units)
-    :target(target) => Mixer(base, added, was.tolerance) returns _
-      and targets.find_share(Mixer(base, added, was.tolerance), target) returns share
-      and Mixer(base, added, was.tolerance).mix(share) returns mixed
-      and now == mixed
-  }
-}
-
-// Whether `now` is `was` with this line in its place, and no other change.
-spec fn is_put(was: Sheet, now: Sheet, place: Place, component: Component, share: Share) -> Bool {
-  line = Line { component, share }
-  now.tolerance == was.tolerance and match place {
-    :end => now.lines == was.lines + [line]
-    :line(number) =>
-      1 <= number <= was.lines.size and now.lines == was.lines.with_item_at(number - 1, line)
-  }
-}
-
-// Whether `now` is `was` with the share's three lines at its end, and no other change.
-spec fn is_c6_plus_added(was: Sheet, now: Sheet, share: Share) -> Bool {
-  now.tolerance == was.tolerance
-    and now.lines.size == was.lines.size + 3
-    and now.lines[..was.lines.size] == was.lines
-    and c6_plus.is_split(now.lines[was.lines.size..], share)
-}
-
-// Whether a component was used as the line asked if its name was sure, and otherwise asked about.
-spec fn is_applied_or_asked(
-  was: Sheet,
-  now: Session,
-  purpose: Purpose,
-  name: Text,
-  found: lookup.Match,
-) -> Bool {
-  match found {
-    :sure(component) => is_applied(was, now.sheet, purpose, component)
-    :candidates(candidates) => now.sheet == was
-      and now.question == Question { purpose, name, candidates }
-    :unknown => false
-  }
 }

@@ -58,6 +58,10 @@ pub fn open(name: Name) -> Saved {
 
 // Whether the file can still be read, and is as this session last read or wrote it.
 pub fn Saved.is_intact(self) -> Bool {
+  claim if result {
+    any io.read(path, _) returned contents { @is_file(path, contents) }
+  }
+
   {
     path = path_to_read(@name)
 
