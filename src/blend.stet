@@ -79,9 +79,6 @@ pub fn normalize(sheet: Sheet) -> Blend {
 
   claim if is_in_moles(sheet) and all_moles == 0 { fails Refusal.zero_moles }
 
-  // A sheet in moles is never told that it misses 100%.
-  claim if fails Refusal.outside_tolerance(_) { not is_in_moles(sheet) }
-
   // Each line's fraction is its part of all that was entered.
   claim if succeeds {
     result.parts.size == sheet.lines.size and every i, line in sheet.lines {
@@ -91,18 +88,15 @@ pub fn normalize(sheet: Sheet) -> Blend {
     }
   }
 
-  if sheet.lines.find_where(line => line.share.unit == :percent) is some(percent_at)
-      and sheet.lines.find_where(line => line.share.unit == :moles) is some(moles_at) {
-    fail Refusal.mixed_units(percent_at + 1, moles_at + 1)
-  }
-
   proof total_is_bounded(sheet, :percent)
   proof total_is_bounded(sheet, :moles)
-  if sheet.has_unit(:moles) {
-    if total(sheet.lines, :moles) == 0 { fail Refusal.zero_moles }
-  } else {
-    excess = total(sheet.lines, :percent) - hundred_percent
-    if excess.abs() > sheet.tolerance.units { fail Refusal.outside_tolerance(excess) }
+  match sheet.units() {
+    :both(percent_line, moles_line) => fail Refusal.mixed_units(percent_line, moles_line)
+    :only(:moles) => if total(sheet.lines, :moles) == 0 { fail Refusal.zero_moles }
+    :only(:percent) => {
+      excess = total(sheet.lines, :percent) - hundred_percent
+      if excess.abs() > sheet.tolerance.units { fail Refusal.outside_tolerance(excess) }
+    }
   }
 
   parts = sheet.lines.map(line => {

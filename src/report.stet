@@ -45,9 +45,15 @@ pub fn total_text(sheet: Sheet) -> Text {
 
   percent = total(sheet.lines, :percent)
   moles = total(sheet.lines, :moles)
-  if sheet.has_unit(:moles) and not sheet.has_unit(:percent) { return moles_text(moles) }
-  if moles == 0 { return percent_text(percent) }
-  if percent == 0 { moles_text(moles) } else { "{percent_text(percent)} and {moles_text(moles)}" }
+  match sheet.units() {
+    :only(:percent) => percent_text(percent)
+    :only(:moles) => moles_text(moles)
+    // Percent and moles can't be added together, so each has a total. One of zero adds nothing to
+    // the other, and is left out. If both are zero, that leaves 0%, as for an empty sheet.
+    :both(_, _) if moles == 0 => percent_text(percent)
+    :both(_, _) if percent == 0 => moles_text(moles)
+    :both(_, _) => "{percent_text(percent)} and {moles_text(moles)}"
+  }
 }
 
 pub fn blend_text(sheet: Sheet, mixture: Blend) -> Text {

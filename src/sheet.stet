@@ -13,6 +13,9 @@ pub type Unit = percent | moles
 pub data Share { amount: Amount, unit: Unit }
 pub data Line { component: Component, share: Share }
 
+// The units of a sheet's lines. If there are two, it has the number of the first line in each.
+pub type Units = only(Unit) | both(percent_line: Int, moles_line: Int)
+
 // Lines are numbered from 1, as the user sees them.
 pub type EditError = no_such_line(number: Int) | duplicate(component: Component, number: Int)
 
@@ -56,7 +59,12 @@ pub fn Sheet.line(self, number: Int) -> Line {
   @lines[number - 1]
 }
 
-pub fn Sheet.has_unit(self, unit: Unit) -> Bool { @lines.any(line => line.share.unit == unit) }
+// A share of zero has a unit too, and an empty sheet counts as one in percent.
+pub fn Sheet.units(self) -> Units {
+  in_moles = @lines.find_where(line => line.share.unit == :moles) else return :only(:percent)
+  in_percent = @lines.find_where(line => line.share.unit == :percent) else return :only(:moles)
+  :both(in_percent + 1, in_moles + 1)
+}
 
 pub fn Sheet.replace(edit self, number: Int, line: Line) {
   claim succeeds
