@@ -40,7 +40,7 @@ pub fn Blend.weight_of(self, component: Component) -> i128 {
 pub type Gap = i128 where -hundred_percent <= it <= largest_total
 
 pub type Refusal =
-  | mixed_units(percent_line: Int, moles_line: Int)
+  | both_units(percent_line: Int, moles_line: Int)
   | outside_tolerance(gap: Gap)
   | zero_moles
 
@@ -62,18 +62,18 @@ pub fn normalize(sheet: Sheet) -> Blend {
   spec gap = entered(sheet.lines, :percent) - hundred_percent
   spec all_moles = entered(sheet.lines, :moles)
   spec is_within_tolerance = -sheet.tolerance.units <= gap <= sheet.tolerance.units
-  spec is_mixed = sheet.lines.any(line => line.share.unit == :percent)
+  spec has_both_units = sheet.lines.any(line => line.share.unit == :percent)
     and sheet.lines.any(line => line.share.unit == :moles)
 
   // A sheet is refused exactly when it has both units or doesn't sum, and the refusal says where.
-  claim succeeds == (not is_mixed and (all_moles > 0 or is_within_tolerance))
-  claim if is_mixed {
-    fails Refusal.mixed_units(in_percent, in_moles)
+  claim succeeds == (not has_both_units and (all_moles > 0 or is_within_tolerance))
+  claim if has_both_units {
+    fails Refusal.both_units(in_percent, in_moles)
       and is_first_in(:percent, in_percent, sheet.lines)
       and is_first_in(:moles, in_moles, sheet.lines)
   }
 
-  claim if not is_mixed and not is_in_moles(sheet) and not is_within_tolerance {
+  claim if not has_both_units and not is_in_moles(sheet) and not is_within_tolerance {
     fails Refusal.outside_tolerance(named) and named == gap
   }
 
@@ -91,7 +91,7 @@ pub fn normalize(sheet: Sheet) -> Blend {
   proof total_is_bounded(sheet, :percent)
   proof total_is_bounded(sheet, :moles)
   match sheet.units() {
-    :both(percent_line, moles_line) => fail Refusal.mixed_units(percent_line, moles_line)
+    :both(percent_line, moles_line) => fail Refusal.both_units(percent_line, moles_line)
     :only(:moles) => if total(sheet.lines, :moles) == 0 { fail Refusal.zero_moles }
     :only(:percent) => {
       excess = total(sheet.lines, :percent) - hundred_percent

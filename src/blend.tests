@@ -30,8 +30,8 @@ test "a sheet with both units is refused at the first line of each, whatever its
     percent(:argon, 0),
   ]
 
-  expect normalize(sheet_of(lines)) fails :mixed_units(3, 1)
-  expect normalize(sheet_of(lines.reversed())) fails :mixed_units(1, 3)
+  expect normalize(sheet_of(lines)) fails :both_units(3, 1)
+  expect normalize(sheet_of(lines.reversed())) fails :both_units(1, 3)
 }
 
 test "the tolerance itself passes, and a billionth more doesn't" {
@@ -122,8 +122,8 @@ test "a line of 0 mol among lines in percent gives a sheet both units" with scen
 
 test "a saved sheet that has both units is put right line by line" with scenarios {
   with_console(() => {
-    expect piped(["c1 90%", "n2 0.5 mol", "save mixed"]).exit_code == 0
-    result = piped(["open mixed", "butane 9.5%", "2", "edit 2 0.5%", "finish"])
+    expect piped(["c1 90%", "n2 0.5 mol", "save both"]).exit_code == 0
+    result = piped(["open both", "butane 9.5%", "2", "edit 2 0.5%", "finish"])
     expect result.exit_code == 0 and result.stdout == """
       1  methane       90%
       2  nitrogen  0.5 mol

@@ -56,23 +56,23 @@ pub fn total_text(sheet: Sheet) -> Text {
   }
 }
 
-pub fn blend_text(sheet: Sheet, mixture: Blend) -> Text {
-  claim result.ends_with("\n\n{fractions_text(mixture)}\n\n{figures_text(Properties.of(mixture))}")
+pub fn blend_text(sheet: Sheet, blend: Blend) -> Text {
+  claim result.ends_with("\n\n{fractions_text(blend)}\n\n{figures_text(Properties.of(blend))}")
 
-  figures = figures_text(Properties.of(mixture))
-  "Normalized from {total_text(sheet)}.\n\n{fractions_text(mixture)}\n\n{figures}"
+  figures = figures_text(Properties.of(blend))
+  "Normalized from {total_text(sheet)}.\n\n{fractions_text(blend)}\n\n{figures}"
 }
 
-fn fractions_text(mixture: Blend) -> Text {
+fn fractions_text(blend: Blend) -> Text {
   // The table has a heading, and then a row for each part, in order.
   claim any columns(rows, _) returned laid_out {
     result == laid_out
-      and rows.size == mixture.parts.size + 1
-      and every i, part in mixture.parts { is_row_of(rows[i + 1], part, mixture.whole) }
+      and rows.size == blend.parts.size + 1
+      and every i, part in blend.parts { is_row_of(rows[i + 1], part, blend.whole) }
   }
 
   var rows: List<List<Text>> = [["Component", "Mole fraction", "Exactly"]]
-  for part in mixture.parts { rows.push(fraction_row(part, mixture.whole)) }
+  for part in blend.parts { rows.push(fraction_row(part, blend.whole)) }
   columns(rows, [:left, :right, :left])
 }
 
@@ -120,7 +120,7 @@ pub fn refusal_text(sheet: Sheet, refusal: Refusal) -> Text {
         + in_percent(sheet.tolerance.units)
   }
 
-  claim if refusal is :mixed_units(percent_line, moles_line) {
+  claim if refusal is :both_units(percent_line, moles_line) {
     result.starts_with("line {percent_line} is in percent and line {moles_line} is in moles;")
   }
 
@@ -129,7 +129,7 @@ pub fn refusal_text(sheet: Sheet, refusal: Refusal) -> Text {
       "the shares add up to {gap_text(gap)}, and the tolerance is "
         + percent_text(sheet.tolerance.units)
     }
-    :mixed_units(percent_line, moles_line) => {
+    :both_units(percent_line, moles_line) => {
       "line {percent_line} is in percent and line {moles_line} is in moles; "
         + "give every line the same unit"
     }

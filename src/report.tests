@@ -31,7 +31,7 @@ test "a blend has rounded and exact fractions, and its three figures" {
     """
 }
 
-test "a mixed sheet is told which lines differ" {
+test "a sheet that has both units is told which lines differ" {
   expect finished([moles(:methane, 2), percent(:argon, 1.5)])
     == "line 2 is in percent and line 1 is in moles; give every line the same unit"
 }

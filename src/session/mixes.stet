@@ -11,7 +11,7 @@ fn Session.mix_gas(edit self, gas: commands.Gas, dose: Dose) {
 
 fn Session.mix(edit self, added: Blend, title: Str, dose: Dose) {
   claim if succeeds {
-    is_mixed(old @sheet, @sheet, added, dose) and @before_mix == old @sheet
+    has_gas_mixed_in(old @sheet, @sheet, added, dose) and @before_mix == old @sheet
   }
 
   claim if fails { @sheet == old @sheet and @before_mix == old @before_mix }

@@ -71,7 +71,7 @@ spec fn saved_sheet_is_mixed_in_from_file(typed: Str, was: Session, now: Session
       and if command is :mix(gas, dose) and is_accepted(typed, was) {
         gas == :sheet(opened)
           and blend.normalize(saved.sheet) returns added
-          and is_mixed(was.sheet, now.sheet, added, dose)
+          and has_gas_mixed_in(was.sheet, now.sheet, added, dose)
       }
   }
 }
@@ -193,7 +193,7 @@ spec fn is_applied_or_asked(
 spec fn is_applied(was: Sheet, now: Sheet, purpose: Purpose, component: Component) -> Bool {
   match purpose {
     :put(place, share) => is_put(was, now, place, component, share)
-    :mix(dose) => is_mixed(was, now, Blend.pure(component), dose)
+    :mix(dose) => has_gas_mixed_in(was, now, Blend.pure(component), dose)
   }
 }
 
@@ -217,7 +217,7 @@ spec fn is_c6_plus_added(was: Sheet, now: Sheet, share: Share) -> Bool {
 
 // Whether "finish" accepts `was`, and `now` is that with the share that was given or found mixed
 // in.
-spec fn is_mixed(was: Sheet, now: Sheet, added: Blend, dose: Dose) -> Bool {
+spec fn has_gas_mixed_in(was: Sheet, now: Sheet, added: Blend, dose: Dose) -> Bool {
   opaque
 
   now.tolerance == was.tolerance and blend.normalize(was) returns base and match dose {
