@@ -5,6 +5,7 @@ import ./sheet { Amount, Number, Share, Tolerance, Unit }
 import ./storage
 import ./targets { Figure, Target }
 
+// The command "edit" is called `change` in the code, because `edit` is a reserved word in Stet.
 pub table Verb | word: Str   | arguments: Str      | summary: Str {
   add          | "add"       | "NAME SHARE"        | "add a line; the word \"add\" can be left out"
   change       | "edit"      | "LINE [NAME] SHARE" | "change a line's share, or its component too"
@@ -255,12 +256,22 @@ fn parse_mix(text: Str) -> Command {
 
   if split_target(text) is some((name, target)) { return :mix(parse_gas(name), :target(target)) }
 
-  (some(name), share, digits) =
-    split_entry(text) catch mistake { fail mix_mistake(mistake) } else fail SyntaxError.usage(:mix)
+  entry = split_entry(text) else fail SyntaxError.usage(:mix)
+  amount = parse_mix_amount(entry.digits)
+  name = entry.name else fail SyntaxError.usage(:mix)
   gas = parse_gas(name)
-  if gas is :component(_) { refuse_two_numbers(name, digits) }
-  if share.unit != :percent { fail SyntaxError.bad_mix_share }
-  :mix(gas, :share(Percent.of(share.amount) else fail SyntaxError.bad_mix_share))
+  if gas is :component(_) { refuse_two_numbers(name, entry.digits) }
+  if entry.unit != :percent { fail SyntaxError.bad_mix_share }
+  :mix(gas, :share(Percent.of(amount) else fail SyntaxError.bad_mix_share))
+}
+
+fn parse_mix_amount(digits: Str) -> Amount {
+  if parse_amount(digits) is some(amount) { return amount }
+
+  // No Amount holds "99999999999" or "100.0000000001", but what's wrong with them in a mix is that
+  // they're over 100%. A float has the range to tell that, and is never used as the share.
+  is_too_large = digits.to_float() is some(size) and size >= 100.0
+  fail if is_too_large { SyntaxError.bad_mix_share } else { SyntaxError.bad_amount(digits) }
 }
 
 // Reads "GAS to FIGURE NUMBER" from its end, since a sheet's name may have any of those words.
@@ -274,15 +285,6 @@ fn split_target(text: Str) -> (Text, Target)? {
   (gas, Target { figure, value: try parse_amount(try digits) })
 }
 
-// Rewords a mistake in a share for "mix". One that's far over 100% can't even be read as an amount.
-fn mix_mistake(mistake: SyntaxError) -> SyntaxError {
-  match mistake {
-    :no_unit => :usage(:mix)
-    :bad_amount(digits) if digits.to_float() is some(size) and size >= 100.0 => :bad_mix_share
-    else => mistake
-  }
-}
-
 fn parse_gas(text: Str) -> Gas {
   (first, rest) = text.cut(' ')
   if first.equals_no_case_ascii("sheet") {
@@ -294,19 +296,20 @@ fn parse_gas(text: Str) -> Gas {
   :component(text)
 }
 
-// Reads "[NAME] SHARE" from its end, since a name may have spaces and digits.
+// Reads "[NAME] SHARE", for a new line or an edit.
 fn parse_entry(text: Str) -> (Text?, Share) {
   // It reads every entry, and nothing else.
-  claim if succeeds { is_entry(text, result.0, result.1) }
+  claim if succeeds { result is (name, share) and is_entry(text, name, share) }
   claim every name: Text? {
     every share: Share {
-      if is_entry(text, name, share) { succeeds and result.0 == name and result.1 == share }
+      if is_entry(text, name, share) { succeeds and result == (name, share) }
     }
   }
 
-  (name, share, digits) = split_entry(text)
-  if name is some(words) { refuse_two_numbers(words, digits) }
-  (name, share)
+  entry = split_entry(text) else fail SyntaxError.no_unit
+  amount = parse_amount(entry.digits) else fail SyntaxError.bad_amount(entry.digits)
+  if entry.name is some(name) { refuse_two_numbers(name, entry.digits) }
+  (entry.name, Share { amount, unit: entry.unit })
 }
 
 // Spaces in a component's name are ignored, so "co 2 500 mol" would otherwise be carbon dioxide.
@@ -315,23 +318,28 @@ fn refuse_two_numbers(name: Str, digits: Str) {
   if Number.read(last_word) is not none { fail SyntaxError.two_numbers("{last_word} {digits}") }
 }
 
-// Returns the name, which may end in a number, then the share, and then its amount as it was typed.
-fn split_entry(text: Str) -> (Text?, Share, Text) {
-  claim if succeeds { is_share_amount(result.2, result.1.amount) }
+// The pieces of "[NAME] SHARE" as they were typed. The name may still end in a number, and the
+// digits may not be an amount.
+data EntryPieces { name: Text?, digits: Text, unit: Unit }
 
-  (spelling, unit) = unit_spellings.first_where(((ending, _)) => {
-    text.lower_ascii().ends_with(ending)
-  }) else fail SyntaxError.no_unit
+// Splits the text from its end, since a name may have spaces and digits. Returns none if it doesn't
+// end with a unit.
+fn split_entry(text: Str) -> EntryPieces? {
+  claim if succeeds and result is some(entry) { not entry.digits.starts_with("+") }
+
+  (spelling, unit) =
+    try unit_spellings.first_where(((ending, _)) => { text.lower_ascii().ends_with(ending) })
 
   prove unit_at_end(text.lower_ascii()) is some((named, size))
     and named == unit
     and size == spelling.size
   (before, after) = text[..text.size - spelling.size].trim_end().cut_last(' ')
   digits = after else before
+
+  // In "C6 +1%", there's no telling which piece the plus belongs to.
   if digits.starts_with("+") { fail SyntaxError.leading_plus }
-  amount = parse_amount(digits) else fail SyntaxError.bad_amount(digits)
-  if after is none { return (none, Share { amount, unit }, digits) }
-  (before, Share { amount, unit }, digits)
+  if after is none { return EntryPieces { name: none, digits, unit } }
+  EntryPieces { name: before, digits, unit }
 }
 
 // Whether the text is the name, if there is one, then the amount as a word of its own, and then the
