@@ -46,9 +46,12 @@ fn name_in(line: Str) -> Str? {
   }
 }
 
+// For text that begins no command or title, such as a formula, a shorthand or a misspelling.
 fn looser_names(typed: Str) -> List<Text> {
   match lookup.find(typed) {
     :sure(component) => [component.title]
+    // The editor would put a lone candidate in place of the text, unasked. That's right if the text
+    // begins one of its names, but would turn "neon", which the catalog lacks, into "neopentane".
     :candidates([only]) if not lookup.begins_with(only, typed) => []
     :candidates(closest) => closest.map(component => "{component.title}")
     :unknown => []

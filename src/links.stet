@@ -8,37 +8,45 @@ import system
 const most_links = 40
 
 // Whether the way from this name to its file leaves the folder at any point, even if it comes back.
+// It only chooses the error. If this returns false, the runtime still checks the read that follows.
 pub fn leads_out(name: Str) -> Bool {
   here: Path = "."
-  var reached = List<Text>(), ahead: List<Text> = [name], links_followed = 0
-  while not ahead.is_empty() and links_followed <= most_links {
-    step = ahead.remove(0)
+
+  // The real folders, none of them a link, that lead from the working folder to where the walk is.
+  var folders = List<Text>()
+
+  // The names that are still to be walked. A link's place here is taken by the steps of its target.
+  var steps_left: List<Text> = [name], links_followed = 0
+  while not steps_left.is_empty() and links_followed <= most_links {
+    step = steps_left.remove(0)
     if step == ".." {
-      if reached.pop() is none { return true }
+      if folders.pop() is none { return true }
       continue
     }
 
-    reached.push(step)
-    path = here.inside(reached.join("/")) else return false
+    // This is none for a name that no file can have, such as one with a NUL, so the way ends here.
+    path = here.inside((folders + [step]).join("/")) else return false
     match io.stat_no_follow(path)?.kind {
-      some(:folder) => {}
+      some(:folder) => folders.push(step)
       some(:link) => {
-        _ = reached.pop()
         target = system.decode_file_name(file_details.link_target(path))
-        ahead = steps_of(target) + ahead
+        steps_left = steps_of(target) + steps_left
         links_followed += 1
+
+        // A target that starts at the root has to go straight to the working folder.
         if target.starts_with("/") {
-          folder = steps_of(io.real_path(here))
-          if ahead.first_items(folder.size) != folder { return true }
-          ahead.remove_range(0, folder.size)
-          reached.clear()
+          working_folder = steps_of(io.real_path(here))
+          if steps_left.first_items(working_folder.size) != working_folder { return true }
+          steps_left.remove_range(0, working_folder.size)
+          folders.clear()
         }
       }
+      // It's a file or it's missing. No path goes on through either, so the way ends here, inside.
       else => return false
     }
   }
 
-  false
+  false  // The way has ended at a folder inside, or has too many links for the system to follow.
 }
 
 fn steps_of(path: Str) -> List<Text> {
