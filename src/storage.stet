@@ -28,7 +28,7 @@ pub type Problem =
 pub fn Problem.message(self) -> Text {
   match self {
     :missing(name) => "there's no sheet named \"{name}\"; \"sheets\" lists them"
-    :damaged(name, reason) => "{name}{extension} isn't a valid sheet: {reason}"
+    :damaged(name, reason) => "{file_name(name)} isn't a valid sheet: {reason}"
     :taken(name) => "there's already a sheet named \"{name}\"; \"save! {name}\" replaces it"
     :changed(name) => "something else has changed \"{name}\"; \"save! {name}\" replaces it"
     :link_out(name) => "\"{name}\" is a link out of this folder; copy the sheet here to use it"
@@ -128,10 +128,12 @@ spec fn is_file_of(contents: [u8], sheet: Sheet) -> Bool {
     and json.means_as_saved(contents, sheet)
 }
 
-fn path_of(name: Name) -> Path { "./{name}{extension}" }
+fn file_name(name: Name) -> Text { "{name}{extension}" }
+
+fn path_of(name: Name) -> Path { "./{file_name(name)}" }
 
 fn path_to_read(name: Name) -> Path {
-  if links.leads_out("{name}{extension}") { fail Problem.link_out(name) }
+  if links.leads_out(file_name(name)) { fail Problem.link_out(name) }
   path_of(name)
 }
 
