@@ -24,11 +24,14 @@ pub fn leads_out(name: Str) -> Bool {
       continue
     }
 
+    folders.push(step)  // It only stays there if it turns out to be a folder.
+
     // This is none for a name that no file can have, such as one with a NUL, so the way ends here.
-    path = here.inside((folders + [step]).join("/")) else return false
+    path = here.inside(folders.join("/")) else return false
     match io.stat_no_follow(path)?.kind {
-      some(:folder) => folders.push(step)
+      some(:folder) => {}
       some(:link) => {
+        _ = folders.pop()
         target = system.decode_file_name(file_details.link_target(path))
         steps_left = steps_of(target) + steps_left
         links_followed += 1
