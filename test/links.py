@@ -2,23 +2,17 @@
 """Gives the built program sheets that are links, since only it prints the runtime's own messages."""
 import itertools
 import os
-import pty
 import shutil
-import subprocess
+
+from program import Terminal, answers, piped
 
 WORK, LIBRARY = os.path.realpath("work"), os.path.realpath("library")
 LEADS_OUT = 'error: "rich" is a link out of this folder; copy the sheet here to use it\n'
 IS_LINK = 'error: "rich" is a link, so it can\'t be saved to; use another name\n'
 
 
-def console(lines, folder=WORK):
-    piped = "\n".join(lines)
-    program = [os.environ["PROGRAM"]]
-    return subprocess.run(program, input=piped, cwd=folder, capture_output=True, encoding="utf-8")
-
-
 def check_refused(lines, error):
-    result = console(lines)
+    result = piped(lines, WORK)
     assert result.returncode == 1, result
     assert result.stderr == f"{error}error: stopped at input line {len(lines)}\n", result
 
@@ -30,11 +24,11 @@ def contents(path):
 
 for folder in [WORK, LIBRARY]:
     os.mkdir(folder)
-    assert console(["c2 100%", "save good"], folder).returncode == 0
+    answers(["c2 100%", "save good"], folder)
 GOOD = contents(f"{LIBRARY}/good.sheet")
 
 os.symlink("../library/good.sheet", f"{WORK}/rich.sheet")
-assert console(["sheets"]).stdout == "good\nrich\n"
+assert answers(["sheets"], WORK) == "good\nrich\n"
 check_refused(["open rich"], LEADS_OUT)
 check_refused(["c1 100%", "mix sheet rich 5%"], LEADS_OUT)
 check_refused(["save rich"], IS_LINK)
@@ -98,7 +92,7 @@ for ways, has_sheet in itertools.product(CHAINS, [True, False]):
         if not all(stays_inside for _, _, stays_inside in ways):
             check_refused(lines, LEADS_OUT)
         elif has_sheet:
-            result = console(lines)
+            result = piped(lines, WORK)
             assert result.returncode == 0 and not result.stderr and "ethane" in result.stdout.split(), result
         else:
             check_refused(lines, 'error: there\'s no sheet named "rich"; "sheets" lists them\n')
@@ -115,13 +109,13 @@ check_saves_refused()
 # A sheet counts as saved while the link that it was opened by stays inside, and no longer.
 for way, errors in [(WAYS[3], []), (WAYS[7], ["error: the sheet has unsaved changes"])]:
     make_chain([WAYS[0]], True)
-    terminal, keys = pty.openpty()
-    pipes = dict(stdin=keys, stdout=subprocess.PIPE, stderr=subprocess.PIPE, encoding="utf-8")
-    sitting = subprocess.Popen([os.environ["PROGRAM"]], cwd=WORK, env={"TERM": "dumb"}, **pipes)
-    os.write(terminal, b"open rich\r")
-    assert "ethane" in sitting.stdout.readline()
+    terminal = Terminal('exec "$PROGRAM" 2> ../errors.txt', "dumb", WORK)
+    terminal.type("open rich\r")
+    assert terminal.read_until("1  ethane"), terminal.printed
     os.rename("work/0", f"{way[0]}/moved")
     os.symlink(way[1].format(up=".", name="moved"), "work/0")
-    os.write(terminal, b"quit\rquit\r")
-    _, *printed = sitting.communicate(timeout=30)[1].splitlines()
+    terminal.type("quit\rquit\r")
+    terminal.read_to_end()
+    terminal.close()
+    _, *printed = contents("errors.txt").splitlines()
     assert [line.split(";")[0] for line in printed] == errors, printed

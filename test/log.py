@@ -1,11 +1,9 @@
 #!/usr/bin/env python3
 """Types at the built program on a real terminal, while tee shows and logs its answers."""
-import os
-import pty
 import re
-import select
-import subprocess
 import termios
+
+from program import Terminal, answers
 
 TEE = '"$PROGRAM" | tee log.txt'
 BOTH_STREAMS = '"$PROGRAM" 2>&1 | tee log.txt'
@@ -36,39 +34,20 @@ def screen(printed):
     return [rows.get(at, "").rstrip() for at in range(max(rows, default=0) + 1)]
 
 
-class Console:
+class LoggedConsole(Terminal):
     def __init__(self, command):
-        self.pid, self.terminal = pty.fork()
-        if self.pid == 0:
-            os.execve("/bin/sh", ["sh", "-c", command], {**os.environ, "TERM": "xterm"})
-        self.printed = b""
-        while b"Tab completes names." not in self.printed:
-            assert self.read(), self.rows()
-
-    def read(self):
-        """Returns whether the terminal is still open."""
-        assert select.select([self.terminal], [], [], 30)[0], self.rows()
-        try:
-            piece = os.read(self.terminal, 4096)
-        except OSError:  # Linux reports the end of a terminal as an error.
-            piece = b""
-        self.printed += piece
-        return piece != b""
+        super().__init__(command)
+        assert self.read_until("Tab completes names."), self.rows()
 
     def send(self, keys):
         # A terminal only marks a paste while it's asked to, and an unmarked one wouldn't stop.
         while not self.marks_pastes():
             assert self.read(), self.rows()
-        os.write(self.terminal, keys.encode())
+        self.type(keys)
 
     def press(self, keys, expected):
         self.send(keys)
-        start = len(self.printed)
-        while expected.encode() not in self.printed[start:]:
-            assert self.read(), (keys, expected, self.rows())
-
-    def marks_pastes(self):
-        return self.printed.rfind(b"\x1b[?2004h") > self.printed.rfind(b"\x1b[?2004l")
+        assert self.read_until(expected), (keys, expected, self.rows())
 
     def rows(self):
         return screen(self.printed.decode(errors="replace"))
@@ -76,25 +55,18 @@ class Console:
     def quit(self):
         """Returns the log, less its greeting if that went there too."""
         self.send("quit\r")
-        while self.read():
-            pass
-        _, output_modes, _, local_modes, *_ = termios.tcgetattr(self.terminal)
+        self.read_to_end()
+        _, output_modes, _, local_modes, *_ = termios.tcgetattr(self.descriptor)
         usual = termios.ICANON | termios.ECHO | termios.ISIG
         assert output_modes & termios.OPOST and local_modes & usual == usual
         assert not self.marks_pastes()
-        os.close(self.terminal)
-        assert os.waitpid(self.pid, 0)[1] == 0
+        assert self.close() == 0
         with open("log.txt", newline="") as file:
             return re.sub("^Type a line.*\n", "", file.read())
 
 
-def answers(lines):
-    piped = "\n".join(lines)
-    return subprocess.check_output([os.environ["PROGRAM"]], input=piped, encoding="utf-8")
-
-
 def check_margin(command):
-    console = Console(command)
+    console = LoggedConsole(command)
     for index, line in enumerate(LINES):
         console.press(line + "\r", answers(LINES[: index + 1]).splitlines()[-1])
     assert console.quit() == answers(LINES), command
@@ -114,7 +86,7 @@ for command in [TEE, BOTH_STREAMS]:
     # No one key ends the console or its log, whether it starts a line or comes later in one. Ctrl-Z
     # only suspends them.
     for key in [chr(code) for code in [*range(32), 127] if code != 26]:
-        console = Console(command)
+        console = LoggedConsole(command)
         console.press("c1 5%\r", "(total 5%)")
         # After Ctrl-R, one Ctrl-C only ends the search.
         console.press(f"{key}\x03x{key}\x03\x03show\r", "total 5%, tolerance")
@@ -123,7 +95,7 @@ for command in [TEE, BOTH_STREAMS]:
         assert answers(["open left"]).startswith("1  methane  5%\n"), (command, key)
 
     # A paste stops at its first refusal.
-    console = Console(command)
+    console = LoggedConsole(command)
     console.press("c1 5%\r", "(total 5%)")
     console.press("\x1b[200~xenon 1%\rc2 1%\x1b[201~\r", "the rest of the paste was left out")
     console.press("save! left\r", "saved left")

@@ -4,20 +4,15 @@ import math
 import os
 import random
 import re
-import subprocess
 from decimal import Decimal
 from fractions import Fraction
+
+from program import piped
 
 BILLION = 10**9
 LARGEST = 2**63 - 1  # The largest amount, in billionths.
 LITERS_PER_MOLE = Fraction("8.3144621") * Fraction("288.15") / Fraction("101.325")
 AIR = Fraction("28.96546")
-
-
-def console(lines):
-    return subprocess.run(
-        [os.environ["PROGRAM"]], input="\n".join(lines), capture_output=True, encoding="utf-8"
-    )
 
 
 def rows(text):
@@ -38,13 +33,13 @@ def entered(lines):
 
 CATALOG = {
     name: (Fraction(mass), Fraction(heat))
-    for name, _, mass, heat in rows(console(["catalog"]).stdout)[1:]
+    for name, _, mass, heat in rows(piped(["catalog"]).stdout)[1:]
 }
 
 
 def check(lines, tolerance):
     """Each line is (name, billionths, unit). Returns whether the sheet was accepted."""
-    result = console(entered(lines) + [f"tolerance {typed(tolerance)}", "save! a", "new", "open a", "finish"])
+    result = piped(entered(lines) + [f"tolerance {typed(tolerance)}", "save! a", "new", "open a", "finish"])
     percent = sum(amount for _, amount, unit in lines if unit == "%")
     moles = sum(amount for _, amount, unit in lines if unit == "mol")
     gap = percent - 100 * BILLION
@@ -108,21 +103,21 @@ assert not check([(name, LARGEST, "%") for name in CATALOG], 0)
 assert not check([(name, 0, "mol") for name in CATALOG], 0)
 
 # A long session, and a very long line.
-assert console(["isob 1 mol", "finish", "remove 1"] * 10_000).returncode == 0
-stopped = console(["isob 1 mol", "remove 1"] * 100_000 + ["finish", "show"])
+assert piped(["isob 1 mol", "finish", "remove 1"] * 10_000).returncode == 0
+stopped = piped(["isob 1 mol", "remove 1"] * 100_000 + ["finish", "show"])
 assert stopped.stderr.endswith("\nerror: stopped at input line 200001\n"), stopped.stderr
-assert console(["x" * 1_000_000 + " 5%"]).stderr.startswith("error: no component matches")
+assert piped(["x" * 1_000_000 + " 5%"]).stderr.startswith("error: no component matches")
 
 
 def check_c6_plus(names, amount, unit):
     """Adds C6+ to a sheet that has the largest amount of each of the named components."""
     start = [(name, LARGEST, unit) for name in names]
     parts = [(name, amount * percent // 100, unit) for name, percent in C6_PLUS.items()]
-    result = console(entered(start + [("C6+", amount, unit)]) + ["show"])
+    result = piped(entered(start + [("C6+", amount, unit)]) + ["show"])
     if amount % 10 or any(name in C6_PLUS for name in names):
-        assert result.returncode == 1 and result.stdout == console(entered(start)).stdout, result
+        assert result.returncode == 1 and result.stdout == piped(entered(start)).stdout, result
     else:
-        by_hand = console(entered(start + parts) + ["show"])
+        by_hand = piped(entered(start + parts) + ["show"])
         assert result.returncode == 0 and result.stdout == by_hand.stdout, result
 
 
@@ -157,7 +152,7 @@ def mix(base, added, dose):
     """Returns the error, or else the share and each line, in billionths of a percent."""
     start = entered(added) + ["tolerance 2", "save! b", "new", "tolerance 2"] + entered(base)
     began = os.times().children_user
-    result = console(start + [f"mix sheet b {dose}"])
+    result = piped(start + [f"mix sheet b {dose}"])
     assert os.times().children_user - began < 10, "the longest search should take about 2 s"
     if result.returncode != 0:
         return result.stderr.splitlines()[0]
