@@ -13,6 +13,7 @@ BILLION = 10**9
 LARGEST = 2**63 - 1  # The largest amount, in billionths.
 LITERS_PER_MOLE = Fraction("8.3144621") * Fraction("288.15") / Fraction("101.325")
 AIR = Fraction("28.96546")
+C6_PLUS = {"n-hexane": 60, "n-heptane": 30, "n-octane": 10}
 
 
 def rows(text):
@@ -35,9 +36,11 @@ CATALOG = {
     name: (Fraction(mass), Fraction(heat))
     for name, _, mass, heat in rows(piped(["catalog"]).stdout)[1:]
 }
+MASSES = {name: int(mass * 10**6) for name, (mass, _) in CATALOG.items()}
+HEATS = {name: int(heat * 10**3) for name, (_, heat) in CATALOG.items()}
 
 
-def check(lines, tolerance):
+def check_sheet(lines, tolerance):
     """Each line is (name, billionths, unit). Returns whether the sheet was accepted."""
     result = piped(entered(lines) + [f"tolerance {typed(tolerance)}", "save! a", "new", "open a", "finish"])
     percent = sum(amount for _, amount, unit in lines if unit == "%")
@@ -66,10 +69,10 @@ def check(lines, tolerance):
 
     assert result.returncode == 0, result
     _, table, figures = result.stdout.split("\n\n")
-    printed = [(name, Fraction(near), Fraction(exact)) for name, near, exact in rows(table)[1:]]
+    listed = [(name, Fraction(near), Fraction(exact)) for name, near, exact in rows(table)[1:]]
     expected = [(name, Fraction(amount, percent + moles)) for name, amount, _ in lines]
-    assert printed == [(name, rounded(x, 6), x) for name, x in expected], result
-    assert sum(exact for _, _, exact in printed) == 1, result
+    assert listed == [(name, rounded(x, 6), x) for name, x in expected], result
+    assert sum(exact for _, _, exact in listed) == 1, result
 
     heat, density, wobbe = (Fraction(row[1].split()[0]) for row in rows(figures)[:3])
     assert heat == rounded(sum(x * CATALOG[n][1] for n, x in expected) / LITERS_PER_MOLE, 3), result
@@ -91,22 +94,27 @@ def random_sheet(rng):
     return lines, tolerance
 
 
-rng = random.Random(1)
-accepted = sum(check(*random_sheet(rng)) for _ in range(300))
-assert 100 < accepted < 250, accepted
+def check_random_sheets(rng):
+    accepted = sum(check_sheet(*random_sheet(rng)) for _ in range(300))
+    assert 100 < accepted < 250, accepted
 
-# The largest sheets: every component, at the largest amounts.
-first, *others = CATALOG
-assert check([(name, LARGEST - i, "mol") for i, name in enumerate(CATALOG)], 0)
-assert not check([(first, 1, "%")] + [(n, LARGEST - i, "mol") for i, n in enumerate(others)], 0)
-assert not check([(name, LARGEST, "%") for name in CATALOG], 0)
-assert not check([(name, 0, "mol") for name in CATALOG], 0)
 
-# A long session, and a very long line.
-assert piped(["isob 1 mol", "finish", "remove 1"] * 10_000).returncode == 0
-stopped = piped(["isob 1 mol", "remove 1"] * 100_000 + ["finish", "show"])
-assert stopped.stderr.endswith("\nerror: stopped at input line 200001\n"), stopped.stderr
-assert piped(["x" * 1_000_000 + " 5%"]).stderr.startswith("error: no component matches")
+def check_largest_sheets():
+    """These have every component, at the largest amounts."""
+    first, *others = CATALOG
+    assert check_sheet([(name, LARGEST - i, "mol") for i, name in enumerate(CATALOG)], 0)
+    in_moles = [(name, LARGEST - i, "mol") for i, name in enumerate(others)]
+    assert not check_sheet([(first, 1, "%")] + in_moles, 0)
+    assert not check_sheet([(name, LARGEST, "%") for name in CATALOG], 0)
+    assert not check_sheet([(name, 0, "mol") for name in CATALOG], 0)
+
+
+def check_long_input():
+    """A long session, and a very long line."""
+    assert piped(["isob 1 mol", "finish", "remove 1"] * 10_000).returncode == 0
+    stopped = piped(["isob 1 mol", "remove 1"] * 100_000 + ["finish", "show"])
+    assert stopped.stderr.endswith("\nerror: stopped at input line 200001\n"), stopped.stderr
+    assert piped(["x" * 1_000_000 + " 5%"]).stderr.startswith("error: no component matches")
 
 
 def check_c6_plus(names, amount, unit):
@@ -121,12 +129,12 @@ def check_c6_plus(names, amount, unit):
         assert result.returncode == 0 and result.stdout == by_hand.stdout, result
 
 
-C6_PLUS = {"n-hexane": 60, "n-heptane": 30, "n-octane": 10}
-for unit in ["%", "mol"]:
-    for amount in [0, 1, 10, LARGEST - LARGEST % 10, LARGEST]:
-        check_c6_plus([name for name in CATALOG if name not in C6_PLUS], amount, unit)
-    for at, name in enumerate(CATALOG):
-        check_c6_plus([name], 10 * 3**at, unit)
+def check_c6_plus_lines():
+    for unit in ["%", "mol"]:
+        for amount in [0, 1, 10, LARGEST - LARGEST % 10, LARGEST]:
+            check_c6_plus([name for name in CATALOG if name not in C6_PLUS], amount, unit)
+        for at, name in enumerate(CATALOG):
+            check_c6_plus([name], 10 * 3**at, unit)
 
 
 def mixture(base, added, share):
@@ -174,13 +182,12 @@ def random_gas(rng, most_lines):
     return [(name, rng.randint(i == 0, largest), "mol") for i, name in enumerate(names)]
 
 
-for _ in range(200):
-    base, added = random_gas(rng, 30), random_gas(rng, 30)
-    share = rng.choice([0, 1, 50 * BILLION, 100 * BILLION] + [rng.randint(0, 100 * BILLION)] * 4)
-    assert mix(base, added, f"{typed(share)}%") == (share, list(mixture(base, added, share).items()))
-
-MASSES = {name: int(mass * 10**6) for name, (mass, _) in CATALOG.items()}
-HEATS = {name: int(heat * 10**3) for name, (_, heat) in CATALOG.items()}
+def check_mixes_by_share(rng):
+    for _ in range(200):
+        base, added = random_gas(rng, 30), random_gas(rng, 30)
+        share = rng.choice([0, 1, 50 * BILLION, 100 * BILLION] + [rng.randint(0, 100 * BILLION)] * 4)
+        expected = list(mixture(base, added, share).items())
+        assert mix(base, added, f"{typed(share)}%") == (share, expected)
 
 
 def rounded_mean(amounts, column, divisor):
@@ -190,7 +197,7 @@ def rounded_mean(amounts, column, divisor):
     return (2 * top + bottom) // (2 * bottom)
 
 
-def printed(figure, amounts):
+def figure_text(figure, amounts):
     """Returns the figure as finish prints it."""
     heat = rounded_mean(amounts, HEATS, LITERS_PER_MOLE)
     density = rounded_mean(amounts, MASSES, 10 * AIR)
@@ -200,8 +207,8 @@ def printed(figure, amounts):
     return f"{units // 1000}.{units % 1000:03}"
 
 
-def check_targets(base, added, figure):
-    texts = [printed(figure, mixture(base, added, step * 10**6)) for step in range(100_001)]
+def check_targets(rng, base, added, figure):
+    texts = [figure_text(figure, mixture(base, added, step * 10**6)) for step in range(100_001)]
     values = [int(Decimal(text) * BILLION) for text in texts]
     low, high = min(values), max(values)
     for target in [low, high, max(low - 1, 0), high + 1, rng.randint(low, high)]:
@@ -216,10 +223,25 @@ def check_targets(base, added, figure):
             assert answer == f"error: no share of sheet b reaches that; {nearest}", (nearest, answer)
 
 
-check_targets(random_gas(rng, 4), random_gas(rng, 4), "heating")
-check_targets(random_gas(rng, 4), random_gas(rng, 4), "density")
+def check_searches(rng):
+    check_targets(rng, random_gas(rng, 4), random_gas(rng, 4), "heating")
+    check_targets(rng, random_gas(rng, 4), random_gas(rng, 4), "density")
 
-# The longest searches: every component in both gases, at the largest amounts.
-heavy = [(name, LARGEST - i * 10**17, "mol") for i, name in enumerate(CATALOG)]
-light = [(name, LARGEST - i * 10**17, "mol") for i, name in enumerate(reversed(CATALOG))]
-check_targets(heavy, light, "wobbe")
+    # The longest searches: every component in both gases, at the largest amounts.
+    heavy = [(name, LARGEST - i * 10**17, "mol") for i, name in enumerate(CATALOG)]
+    light = [(name, LARGEST - i * 10**17, "mol") for i, name in enumerate(reversed(CATALOG))]
+    check_targets(rng, heavy, light, "wobbe")
+
+
+def main():
+    rng = random.Random(1)
+    check_random_sheets(rng)
+    check_largest_sheets()
+    check_long_input()
+    check_c6_plus_lines()
+    check_mixes_by_share(rng)
+    check_searches(rng)
+
+
+if __name__ == "__main__":
+    main()
