@@ -119,7 +119,7 @@ test "a shorthand stands for the alkanes with that many carbon atoms" {
   expect find("C{carbons}") == if alkanes is [only] { :sure(only) } else { :candidates(alkanes) }
 }
 
-// Checks `find` against the rule in NOTES.md, for a text of small letters and digits.
+// Checks `find` against the rule in README.md, for a text of small letters and digits.
 fn check_against_known(typed: Str) {
   whole = Known.all.filter(known => known.words().has(typed))
   begun = Known.all.filter(known => known.names.words().any(name => name.starts_with(typed)))

@@ -1,4 +1,4 @@
-// These tests run the real main on a simulated machine.
+// The console as a whole. The tests of each subject are beside its code, mostly in session/.
 import server/scenarios { CommandResult, run_command, start_command }
 import ./console { piped, press, with_console }
 
@@ -40,6 +40,39 @@ test "catalog, help and quit" with scenarios {
     expect piped(["quit", "show"]) == CommandResult {}
     expect run_command("--help").stdout.contains("usage")
     expect run_command("--nonsense", input: "show").exit_code == 2
+  })
+}
+
+test "help lists every command, and catalog the components that are like a name" with scenarios {
+  with_console(() => {
+    result = piped(["help", "catalog but"])
+    expect result.exit_code == 0 and result.stdout == """
+      add NAME SHARE          add a line; the word "add" can be left out
+      edit LINE [NAME] SHARE  change a line's share, or its component too
+      remove LINE             remove a line
+      mix GAS PERCENT         mix in another gas, as that share of the result
+      mix GAS to TARGET       mix in the least of it that reaches TARGET
+      unmix                   bring back the lines from before the last mix
+      tolerance PERCENT       set how far from 100% the shares may add up
+      show                    list the sheet's lines
+      finish                  print the mole fractions and the gas's properties
+      catalog [NAME]          list the components, or those like NAME
+      new                     start an empty sheet
+      save [SHEET]            save the sheet in this folder, as SHEET.sheet
+      save! [SHEET]           save it even if that replaces other work
+      open SHEET              reopen a saved sheet
+      sheets                  list the saved sheets
+      help                    print this
+      quit                    leave the console
+      A NAME may be partial, as in "isob" or "co2". A SHARE is like "90%" or "2.5 mol".
+      A new line of "C6+" is split into 60% n-hexane, 30% n-heptane and 10% n-octane.
+      A GAS is a NAME, or "sheet SHEET" for a saved sheet.
+      A TARGET is like "wobbe 51.4", "heating 39.5" or "density 0.6".
+      Component  Formula      g/mol  Gross kJ/mol
+      n-butane   C4H10    58.122200      2879.760
+      isobutane  C4H10    58.122200      2870.580
+
+      """
   })
 }
 

@@ -1,4 +1,5 @@
-// Two consoles share a folder and take turns, and each is compared with a plain model of NOTES.md.
+// Two consoles share a folder and take turns, and each is compared with a plain model of the rules.
+// The tests of pastes, unmix and the unsaved warning, in session/, use this model too.
 import system { FakeDisk, FakeStdout }
 import ./samples { percent }
 import ./sheet { Amount, Tolerance }
