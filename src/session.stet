@@ -111,6 +111,7 @@ fn Session.run(edit self, command: Command) {
 
   claim if succeeds and command is :mix(:sheet(_), _) { storage.open returned _ }
   claim if succeeds and command is :unmix { Session.unmix returned _ }
+  claim other_changes_end_unmix(old self, self)
 
   // A save that's accepted has been written.
   claim if succeeds and command is :save(_, _) {

@@ -25,6 +25,7 @@ fn Session.apply_named(edit self, purpose: Purpose, name: Str) {
 
 fn Session.choose(edit self, number: Int) {
   claim if succeeds { is_choice(number, old @question, old @sheet, @sheet) }
+  claim other_changes_end_unmix(old self, self)
 
   question = copy @question else fail SyntaxError.not_understood
   if not (1 <= number <= question.candidates.size) {
