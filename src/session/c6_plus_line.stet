@@ -17,12 +17,12 @@ fn Session.add_c6_plus(edit self, share: Share) {
   lines = c6_plus.split(share) else fail SessionError.c6_plus_decimals
 
   // Any of the three may be a repeat, so nothing is kept or printed until they've all been added.
-  var longer = @sheet, answers = List<Text>()
+  var longer = copy @sheet, answers = List<Text>()
   for line in lines {
     longer.add(line)
     answers.push(with_total(report.line_text(longer.lines.size, line), longer))
   }
 
-  @change_sheet(longer)
+  @change_sheet(sheet => sheet = copy longer)
   for answer in answers { Console.print(answer) }
 }

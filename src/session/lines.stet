@@ -9,19 +9,19 @@ fn Session.put(edit self, place: Place, line: Line) {
     is_put(old @sheet, @sheet, place, line.component, line.share)
   }
 
-  var changed = @sheet
+  claim if fails { @sheet == old @sheet and @before_mix == old @before_mix }
+
   number = match place {
     :end => {
-      changed.add(line)
-      changed.lines.size
+      @change_sheet(sheet => sheet.add(line))
+      @sheet.lines.size
     }
     :line(existing) => {
-      changed.replace(existing, line)
+      @change_sheet(sheet => sheet.replace(existing, line))
       existing
     }
   }
 
-  @change_sheet(changed)
   Console.print(with_total(report.line_text(number, line), @sheet))
 }
 
@@ -36,9 +36,9 @@ fn Session.change_line(edit self, number: Int, name: Text?, share: Share) {
 }
 
 fn Session.remove_line(edit self, number: Int) {
-  var changed = @sheet
-  removed = changed.remove(number)
-  @change_sheet(changed)
+  claim if fails { @sheet == old @sheet and @before_mix == old @before_mix }
+
+  removed = @change_sheet(sheet => sheet.remove(number))
   Console.print(with_total("removed {report.line_text(number, removed)}", @sheet))
 }
 

@@ -2,14 +2,14 @@
 part of session
 
 fn Session.start_new_sheet(edit self) {
-  @change_sheet(Sheet.new())
+  @change_sheet(sheet => sheet = Sheet.new())
   @saved = none
   Console.print("started an empty sheet")
 }
 
 fn Session.open(edit self, name: storage.Name) {
   saved = storage.open(name)
-  @change_sheet(saved.sheet)
+  @change_sheet(sheet => sheet = saved.sheet)
   @saved = saved
   Console.print(report.sheet_text(@sheet))
 }

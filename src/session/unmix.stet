@@ -1,10 +1,12 @@
 // Remembers the sheet from before a mix, for as long as "unmix" can bring it back.
 part of session
 
-// A change to the lines ends "unmix", which would otherwise undo that change as well.
-fn Session.change_sheet(edit self, take changed: Sheet) {
-  @sheet = changed
+// A change to the lines ends "unmix", which would otherwise undo that change as well. One that's
+// refused doesn't.
+fn Session.change_sheet<R, E>(edit self, change: fn(edit Sheet) -> R fails E) -> R {
+  outcome = change(edit @sheet)
   @before_mix = none
+  outcome
 }
 
 fn Session.change_sheet_by_mix(edit self, take mixed: Sheet) {
