@@ -43,17 +43,19 @@ pub fn total_text(sheet: Sheet) -> Text {
     result == in_percent(entered(sheet.lines, :percent))
   }
 
-  percent = total(sheet.lines, :percent)
-  moles = total(sheet.lines, :moles)
   match sheet.units() {
-    :only(:percent) => percent_text(percent)
-    :only(:moles) => moles_text(moles)
-    // Percent and moles can't be added together, so each has a total. One of zero adds nothing to
-    // the other, and is left out. If both are zero, that leaves 0%, as for an empty sheet.
-    :both(_, _) if moles == 0 => percent_text(percent)
-    :both(_, _) if percent == 0 => moles_text(moles)
-    :both(_, _) => "{percent_text(percent)} and {moles_text(moles)}"
+    :only(:percent) => percent_text(total(sheet.lines, :percent))
+    :only(:moles) => moles_text(total(sheet.lines, :moles))
+    :both(_, _) => two_totals_text(total(sheet.lines, :percent), total(sheet.lines, :moles))
   }
+}
+
+// Percent and moles can't be added together, so each has a total. One of zero adds nothing to the
+// other, and is left out. If both are zero, that leaves 0%, as for an empty sheet.
+fn two_totals_text(percent: Billionths, moles: Billionths) -> Text {
+  if moles == 0 { return percent_text(percent) }
+  if percent == 0 { return moles_text(moles) }
+  "{percent_text(percent)} and {moles_text(moles)}"
 }
 
 pub fn blend_text(sheet: Sheet, blend: Blend) -> Text {
